@@ -1,0 +1,3 @@
+# flock
+
+A command that turns a poultry grower's daily records into a running ledger.

@@ -1,0 +1,37 @@
+// The command: reads the options and the records, and prints the ledger.
+import cli
+import io
+import system
+import ./records
+import ./report
+
+// Prints a flock's ledger from its daily records.
+data Options {
+  file: cli.FileOrDash,  // CSV with the columns date,deaths,culls,feed_kg,weights_g, or - for stdin
+}
+
+Options is cli.Cli { file as "FILE" }
+
+fn ledger_text(input: [u8]) -> Text {
+  text = input.utf8() else fail NotText {}
+  report.render(records.parse(text))
+}
+
+type NotText {}
+
+NotText is Shown {
+  fn text(self) -> Text { "the records aren't UTF-8 text. Save them as CSV UTF-8" }
+}
+
+fn complain(exit_code: u8, message: Str) -> u8 {
+  io.report(exit_code, "flock: {system.unquoted_line(message)}")
+}
+
+fn main() -> u8 {
+  options = cli.read<Options>("flock") catch e { return cli.report(e) }
+  input = io.reader_or_stdin(options.file.path()).read_all() catch e { return complain(2, "{e}") }
+  output = ledger_text(input) catch e { return complain(1, "{e}") }
+  io.with_stdout(add => add(output)) catch e { return complain(3, "the ledger is incomplete: {e}") }
+
+  0
+}

@@ -1,0 +1,55 @@
+const header = "date,deaths,culls,feed_kg,weights_g\n"
+
+// Returns the message with which the text is refused.
+fn refusal(text: Str) -> Text? {
+  _ = parse(text) catch e { return "{e}" }
+  none
+}
+
+test "a record reads back as it was written" (record: Record) {
+  weights = record.weights.map(weight => "{weight}").join(" ")
+  line = "{record.date},{record.deaths},{record.culls},{record.feed},{weights}"
+  expect parse(header + line) == [record]
+}
+
+test "a spreadsheet's export is read, whatever the order of its columns" {
+  text = "\u{feff}Culls, Date ,notes,weights_g,feed_kg,deaths\r\n"
+    + "2,2027-03-01,\"hot, humid\",41.5  43, 12.25 ,1\r\n\r\n,,,,,\r\n"
+  date = Date.of(2027, 3, 1) else panic("that's a date")
+  expect parse(text) == [Record { date, deaths: 1, culls: 2, feed: 12.25, weights: [41.5, 43] }]
+}
+
+test "a missing column is named" {
+  expect refusal("date,deaths,feed_kg,weights_g\n")
+    == "the header has no culls column, and needs date,deaths,culls,feed_kg,weights_g"
+  expect parse("") fails Unreadable.missing_column(:date)
+}
+
+test "a bad cell is refused with its date and line" {
+  expect refusal(header + "2027-03-01,0,0,1,\n2027-03-02,-1,0,1,\n")
+    == `2027-03-02 (line 3): deaths should be a whole number of birds, 0 or more, but has "-1"`
+  expect refusal(header + "2027-02-29,0,0,1,\n")
+    == `line 2: date should be a date such as 2027-03-01, but has "2027-02-29"`
+}
+
+test "nothing is assumed for a blank or impossible number" {
+  count = each("", "-1", "1.5", "x", "9223372036854775808")
+  expect parse(header + "2027-03-01,{count},0,1,") fails Unreadable.bad_cell(2, _, :deaths, _)
+  expect parse(header + "2027-03-01,0,{count},1,") fails Unreadable.bad_cell(2, _, :culls, _)
+
+  feed = each("", "-0.001", "1.0005", "1 kg", "1e30")
+  expect parse(header + "2027-03-01,0,0,{feed},") fails Unreadable.bad_cell(2, _, :feed_kg, _)
+
+  weight = each("0", "-40", "40;41", "nan")
+  expect parse(header + "2027-03-01,0,0,1,40 {weight}") fails Unreadable.bad_cell(
+    2,
+    _,
+    :weights_g,
+    _,
+  )
+}
+
+test "a row with a cell too many or too few is refused" {
+  row = each("2027-03-01,0,0,1,40,41", "2027-03-01,0,1,40")
+  expect parse(header + row) fails csv.ParseError { line: 2, kind: :wrong_cell_count }
+}

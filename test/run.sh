@@ -1,0 +1,9 @@
+#!/bin/sh
+# Runs the built program on a real file and a real pipe.
+set -e
+
+printf 'date,deaths,culls,feed_kg,weights_g\n2027-03-01,2,1,1.5,\n' > in.csv
+"$PROGRAM" in.csv > from_file
+cat in.csv | "$PROGRAM" - > from_pipe
+diff from_file from_pipe
+grep -q '^2027-03-01 ' from_file
