@@ -2,19 +2,24 @@
 import cli
 import io
 import system
+import ./ledger
 import ./records
 import ./report
 
 // Prints a flock's ledger from its daily records.
 data Options {
   file: cli.FileOrDash,  // CSV with the columns date,deaths,culls,feed_kg,weights_g, or - for stdin
+  birds: Placed,         // how many birds the flock started with
 }
 
 Options is cli.Cli { file as "FILE" }
 
-fn ledger_text(input: [u8]) -> Text {
+type Placed = Int where it >= 1, "must be at least 1"
+
+fn ledger_text(options: Options, input: [u8]) -> Text {
   text = input.utf8() else fail NotText {}
-  report.render(records.parse(text))
+  setup = ledger.Setup { placed: options.birds }
+  report.render(ledger.build(setup, records.parse(text)))
 }
 
 type NotText {}
@@ -30,7 +35,7 @@ fn complain(exit_code: u8, message: Str) -> u8 {
 fn main() -> u8 {
   options = cli.read<Options>("flock") catch e { return cli.report(e) }
   input = io.reader_or_stdin(options.file.path()).read_all() catch e { return complain(2, "{e}") }
-  output = ledger_text(input) catch e { return complain(1, "{e}") }
+  output = ledger_text(options, input) catch e { return complain(1, "{e}") }
   io.with_stdout(add => add(output)) catch e { return complain(3, "the ledger is incomplete: {e}") }
 
   0

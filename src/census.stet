@@ -1,0 +1,83 @@
+// Counts the living birds day by day, and rejects records that can't be true.
+import time { Date }
+import ./records { Record }
+import ./units { Birds }
+
+// The flock at the end of a day.
+pub data Count { alive: Birds, bird_days: i128 }
+
+pub data Rejected { date: Date, reason: Reason }
+
+pub type Reason =
+  | too_many_lost(deaths: Birds, culls: Birds, alive: Birds)
+  | not_next_day(previous: Date)
+
+Rejected is Shown {
+  fn text(self) -> Text {
+    match @reason {
+      :too_many_lost(deaths, culls, alive) =>
+        "{@date}: {deaths} dead and {culls} culled is more than the {alive} alive that day"
+      :not_next_day(previous) =>
+        "{@date}: this record follows {previous}, but there must be one for each day, in order"
+    }
+  }
+}
+
+// The birds that are left after these days, which is also how many begin the next.
+pub spec fn alive_after(placed: Int, days: [Record]) -> Int {
+  placed - days.sum(day => day.deaths + day.culls)
+}
+
+pub spec fn bird_days_in(placed: Int, days: [Record]) -> Int {
+  if days.size == 0 { return 0 }
+  earlier = days[..days.size - 1]
+  bird_days_in(placed, earlier) + alive_after(placed, earlier)
+}
+
+// Whether the record at `at` can follow those before it.
+pub spec fn is_possible(placed: Int, records: [Record], at: Int) -> Bool {
+  0 <= at < records.size
+    and records[at].deaths + records[at].culls <= alive_after(placed, records[..at])
+    and (at == 0 or records[at].date.day_number() == records[at - 1].date.day_number() + 1)
+}
+
+// Returns a count for each record. A bird counts for the whole of the day on which it's lost.
+pub fn count(placed: Birds, records: [Record]) -> List<Count> {
+  claim succeeds == every at in 0..records.size { is_possible(placed, records, at) }
+  claim if fails Rejected(rejected) {
+    any at in 0..records.size {
+      rejected.date == records[at].date
+        and not is_possible(placed, records, at)
+        and every earlier in 0..at { is_possible(placed, records, earlier) }
+    }
+  }
+
+  claim if succeeds { result.size == records.size }
+  claim if succeeds {
+    every at, day in result {
+      day.alive == alive_after(placed, records[..at + 1])
+        and day.bird_days == bird_days_in(placed, records[..at + 1])
+    }
+  }
+
+  var counts = List<Count>(), alive: Birds = placed, bird_days: i128 = 0
+  for at, record in records {
+    if at > 0 and time.days_between(records[at - 1].date, record.date) != 1 {
+      fail Rejected { date: record.date, reason: :not_next_day(records[at - 1].date) }
+    }
+
+    // Subtracting can't overflow, as adding the deaths to the culls could.
+    if record.culls > alive - record.deaths {
+      fail Rejected {
+        date: record.date,
+        reason: :too_many_lost(record.deaths, record.culls, alive),
+      }
+    }
+
+    bird_days += alive
+    alive = alive - record.deaths - record.culls
+    counts.push(Count { alive, bird_days })
+  }
+
+  counts
+}

@@ -1,0 +1,37 @@
+import ./fixtures { date, day }
+
+fn rejection(placed: Birds, records: [Record]) -> Rejected? {
+  _ = count(placed, records) catch rejected { return rejected }
+  none
+}
+
+test "a lost bird counts on its last day and not after" {
+  expect count(10, [day(1), day(2, deaths: 2, culls: 1), day(3)]) == [
+    Count { alive: 10, bird_days: 10 },
+    Count { alive: 7, bird_days: 20 },
+    Count { alive: 7, bird_days: 27 },
+  ]
+}
+
+test "the whole flock can be lost, and then adds no bird-days" {
+  expect count(5, [day(1, deaths: 3, culls: 2), day(2)])
+    == [Count { alive: 0, bird_days: 5 }, Count { alive: 0, bird_days: 5 }]
+}
+
+test "deaths and culls together can't exceed the birds that are left" {
+  expect rejection(10, [day(1, deaths: 4), day(2, deaths: 4, culls: 3)])
+    == Rejected { date: date(2), reason: :too_many_lost(4, 3, 6) }
+}
+
+test "huge losses are rejected and don't overflow" {
+  most = Int.max_value()
+  expect count(most, [day(1, deaths: most, culls: most)]) fails Rejected { .. }
+}
+
+test "a repeated, missing or earlier day is rejected" {
+  n = each(2, 4, 1, 100_000)
+  expect rejection(10, [day(1), day(2), day(n)])
+    == Rejected { date: date(n), reason: :not_next_day(date(2)) }
+}
+
+expect count(10, []) == []
