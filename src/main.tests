@@ -2,6 +2,7 @@
 import server/scenarios { CommandResult, run_command }
 
 const header = "date,deaths,culls,feed_kg,weights_g\n"
+const ten_weights = "53 55 60 60 60 60 60 60 65 67"
 
 fn with_records(rows: Str, scene: fn()) {
   scenarios.run(main, autostart: false, files: [("in.csv", header + rows)], scene)
@@ -17,11 +18,11 @@ fn refused(message: Str) -> CommandResult {
 }
 
 test "the ledger has a line for each day" with scenarios {
-  with_records("2027-03-01,2,1,1.5,\n2027-03-02,0,0,2,\n", () => {
+  with_records("2027-03-01,2,1,1.5,\n2027-03-02,0,0,2,{ten_weights}\n", () => {
     expect flock("in.csv").stdout == """
-      Date        Deaths  Culls  Alive  Bird-days
-      2027-03-01       2      1     97        100
-      2027-03-02       0      0     97        197
+      Date        Deaths  Culls  Alive  Bird-days  Weighed  Uniformity
+      2027-03-01       2      1     97        100        0         n/a
+      2027-03-02       0      0     97        197       10      80.00%
 
       """
   })
@@ -50,5 +51,22 @@ test "an impossible record is rejected with its date, and no ledger is printed" 
     expect flock("-", input: header + "2027-03-01,0,0,1,\n2027-03-03,0,0,1,\n") == refused(
       "2027-03-03: this record follows 2027-03-01, but there must be one for each day, in order"
     )
+  })
+}
+
+test "the grower chooses the band and the smallest sample" with scenarios {
+  with_records("2027-03-01,0,0,1,{ten_weights}\n", () => {
+    expect flock("in.csv --within 7.5").stdout.contains(" 60.00%")
+    expect flock("in.csv --within 12").stdout.contains(" 100.00%")
+    expect not flock("in.csv --min-sample 11").stdout.contains("80.00%")
+  })
+}
+
+test "an option that's out of range is refused" with scenarios {
+  option = each("--birds 0", "--within -1", "--within 100.01", "--min-sample 1")
+  with_records("", () => {
+    outcome = flock("in.csv {option}")
+    expect outcome.exit_code == 2 and outcome.stdout == ""
+    expect outcome.stderr.contains("{option.cut(' ').0}: must be")
   })
 }

@@ -2,12 +2,16 @@
 import unicode
 import ./ledger { Entry }
 
+const unavailable = "n/a"
+
 table Column | heading: Str | alignment: unicode.Align {
   date       | "Date"       | :left
   deaths     | "Deaths"     | :right
   culls      | "Culls"      | :right
   alive      | "Alive"      | :right
   bird_days  | "Bird-days"  | :right
+  weighed    | "Weighed"    | :right
+  uniformity | "Uniformity" | :right
 }
 
 pub fn render(entries: [Entry]) -> Text {
@@ -23,5 +27,7 @@ fn cell(entry: Entry, column: Column) -> Text {
     :culls => "{entry.record.culls}"
     :alive => "{entry.count.alive}"
     :bird_days => "{entry.count.bird_days}"
+    :weighed => "{entry.record.weights.size}"
+    :uniformity => if entry.sample is some(sample) { "{sample.uniformity}%" } else { unavailable }
   }
 }

@@ -1,0 +1,47 @@
+// What one day's sample weights say about the flock.
+import ./units { Grams, Percent, SampleSize, Tolerance, Weight }
+
+pub data Summary { average: Weight, uniformity: Percent }
+
+// Whether `value` is a whole number that's nearest to `numerator / denominator`.
+pub spec fn is_nearest(value: Int, numerator: Int, denominator: Int) -> Bool {
+  -denominator <= 2 * (value * denominator - numerator) <= denominator
+}
+
+spec fn milligrams(weights: [Weight]) -> Int { weights.sum(weight => weight.units) }
+
+// Whether the weight is from 100 - tolerance to 100 + tolerance percent of the exact average.
+spec fn is_in_band(weight: Weight, weights: [Weight], tolerance: Tolerance) -> Bool {
+  (10_000 - tolerance.units) * milligrams(weights)
+    <= 10_000 * weight.units * weights.size
+    <= (10_000 + tolerance.units) * milligrams(weights)
+}
+
+pub spec fn is_summary(summary: Summary, weights: [Weight], tolerance: Tolerance) -> Bool {
+  in_band = weights.count(weight => is_in_band(weight, weights, tolerance))
+  is_nearest(summary.average.units, milligrams(weights), weights.size)
+    and is_nearest(summary.uniformity.units, 10_000 * in_band, weights.size)
+}
+
+// Returns none if the sample is too thin.
+pub fn summarize(weights: [Weight], min_size: SampleSize, tolerance: Tolerance) -> Summary? {
+  claim (result is none) == (weights.size < min_size)
+  claim if result is some(summary) { is_summary(summary, weights, tolerance) }
+  claim if result is some(summary) { 0 <= summary.uniformity <= 100 }
+
+  if weights.size < min_size { return none }
+  total = weights.sum(weight => i128(weight.units))
+
+  // Both sides are multiplied by the sample's size, so that rounding the average can't move a bird
+  // into the band or out of it.
+  within = weights.count(weight => {
+    (i128(weight.units) * weights.size - total).abs() * 10_000 <= total * tolerance.units
+  })
+
+  Summary {
+    average: Grams.units(Int(total.div_round(weights.size, :half_up) else never)),
+    uniformity: Percent.units(
+      Int((i128(within) * 10_000).div_round(weights.size, :half_up) else never)
+    ),
+  }
+}

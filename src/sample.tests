@@ -1,0 +1,33 @@
+fn uniformity(weights: [Weight], tolerance: Tolerance) -> Percent? {
+  summarize(weights, 2, tolerance)?.uniformity
+}
+
+test "a bird on the edge of the band is inside it" {
+  expect uniformity([90, 100, 110], 10) == 100
+  expect uniformity([89.999, 100, 110.001], 10) == 33.33
+  expect uniformity([90, 100, 110], 9.99) == 33.33
+}
+
+test "the band is around the exact average, and not the rounded one" {
+  expect summarize([100, 100, 100.001], 2, 0) == Summary { average: 100, uniformity: 0 }
+}
+
+test "a flock of two sizes can have no bird near its average" {
+  expect summarize([1000, 3000, 1000, 3000], 2, 10) == Summary { average: 2000, uniformity: 0 }
+}
+
+test "a sample needs the minimum number of birds" {
+  expect summarize([], 3, 10) is none
+  expect summarize([40, 41], 3, 10) is none
+  expect summarize([40, 41, 41], 3, 10) == Summary { average: 40.667, uniformity: 100 }
+}
+
+test "birds of one weight are wholly uniform" (weight: Weight, tolerance: Tolerance) {
+  expect summarize([weight, weight, weight], 2, tolerance)
+    == Summary { average: weight, uniformity: 100 }
+}
+
+test "a wider band never lowers uniformity" (weights: List<Weight>, a: Tolerance, b: Tolerance) {
+  narrow = uniformity(weights, min(a, b)) else return
+  expect uniformity(weights, max(a, b)) is some(wide) and wide >= narrow
+}
