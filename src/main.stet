@@ -5,17 +5,20 @@ import system
 import ./ledger
 import ./records
 import ./report
-import ./units { SampleSize, Tolerance }
+import ./units { SampleSize, Tolerance, Weight }
 
 // Prints a flock's ledger from its daily records.
 data Options {
   file: cli.FileOrDash,  // CSV with the columns date,deaths,culls,feed_kg,weights_g, or - for stdin
   birds: Placed,  // how many birds the flock started with
+  weight: Weight,  // their average weight at the start, in grams
   within: Tolerance = 10,  // a uniform bird is within this percentage of its sample's average
   min_sample: SampleSize = 10,  // a sample of fewer birds is too thin to use
 }
 
-Options is cli.Cli { file as "FILE" }
+Options is cli.Cli {
+  file as "FILE", weight as "--weight GRAMS", within as "--within PERCENT"
+}
 
 type Placed = Int where it >= 1, "must be at least 1"
 
@@ -23,6 +26,7 @@ fn ledger_text(options: Options, input: [u8]) -> Text {
   text = input.utf8() else fail NotText {}
   setup = ledger.Setup {
     placed: options.birds,
+    start_weight: options.weight,
     min_sample: options.min_sample,
     tolerance: options.within,
   }

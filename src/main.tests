@@ -8,9 +8,9 @@ fn with_records(rows: Str, scene: fn()) {
   scenarios.run(main, autostart: false, files: [("in.csv", header + rows)], scene)
 }
 
-// Runs the command for a flock of 100.
+// Runs the command for a flock of 100 chicks of 40 g.
 fn flock(arguments: Str, input: [u8] = []) -> CommandResult {
-  run_command("--birds 100 {arguments}", input)
+  run_command("--birds 100 --weight 40 {arguments}", input)
 }
 
 fn refused(message: Str) -> CommandResult {
@@ -18,14 +18,18 @@ fn refused(message: Str) -> CommandResult {
 }
 
 test "the ledger has a line for each day" with scenarios {
-  with_records("2027-03-01,2,1,1.5,\n2027-03-02,0,0,2,{ten_weights}\n", () => {
-    expect flock("in.csv").stdout == """
-      Date        Deaths  Culls  Alive  Bird-days  Weighed  Uniformity
-      2027-03-01       2      1     97        100        0         n/a
-      2027-03-02       0      0     97        197       10      80.00%
+  with_records(
+    "2027-03-01,2,1,1.5,\n2027-03-02,0,0,2,{ten_weights}\n2027-03-03,0,0,2.25,70 90\n",
+    () => {
+      expect flock("in.csv").stdout == """
+        Date        Deaths  Culls  Alive  Bird-days  Weighed  Uniformity  Weight g
+        2027-03-01       2      1     97        100        0         n/a     ~50.0
+        2027-03-02       0      0     97        197       10      80.00%      60.0
+        2027-03-03       0      0     97        294        2         n/a       n/a
 
-      """
-  })
+        """
+    },
+  )
 }
 
 test "standard input can stand in for the file" with scenarios {
@@ -63,7 +67,7 @@ test "the grower chooses the band and the smallest sample" with scenarios {
 }
 
 test "an option that's out of range is refused" with scenarios {
-  option = each("--birds 0", "--within -1", "--within 100.01", "--min-sample 1")
+  option = each("--birds 0", "--weight 0", "--within -1", "--within 100.01", "--min-sample 1")
   with_records("", () => {
     outcome = flock("in.csv {option}")
     expect outcome.exit_code == 2 and outcome.stdout == ""

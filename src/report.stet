@@ -12,6 +12,7 @@ table Column | heading: Str | alignment: unicode.Align {
   bird_days  | "Bird-days"  | :right
   weighed    | "Weighed"    | :right
   uniformity | "Uniformity" | :right
+  weight     | "Weight g"   | :right
 }
 
 pub fn render(entries: [Entry]) -> Text {
@@ -29,5 +30,23 @@ fn cell(entry: Entry, column: Column) -> Text {
     :bird_days => "{entry.count.bird_days}"
     :weighed => "{entry.record.weights.size}"
     :uniformity => if entry.sample is some(sample) { "{sample.uniformity}%" } else { unavailable }
+    :weight => {
+      weight = entry.weight else return unavailable
+      "{if entry.sample is none { "~" } else { "" }}{fixed_point(weight.units, 3, shown: 1)}"
+    }
   }
 }
+
+// Writes a number that's counted in units of `places` decimals, rounded to `shown` decimals.
+fn fixed_point(units: i128, places: Int, shown: Int) -> Text {
+  require 1 <= shown <= places <= 6
+
+  rounded = units.div_round(10.pow(places - shown), :half_up) else never
+  digits = "{rounded.abs()}".pad_start(shown + 1, '0')
+  point = digits.size - shown
+  "{if rounded < 0 { "-" } else { "" }}{digits[..point]}.{digits[point..]}"
+}
+
+expect fixed_point(40_050, 3, shown: 1) == "40.1"
+expect fixed_point(-7_000, 6, shown: 3) == "-0.007"
+expect fixed_point(-499, 6, shown: 3) == "0.000"

@@ -3,7 +3,7 @@
 set -e
 
 printf 'date,deaths,culls,feed_kg,weights_g\n2027-03-01,2,1,1.5,\n' > in.csv
-"$PROGRAM" --birds 100 in.csv > from_file
-cat in.csv | "$PROGRAM" --birds 100 - > from_pipe
+"$PROGRAM" --birds 100 --weight 40 in.csv > from_file
+cat in.csv | "$PROGRAM" --birds 100 --weight 40 - > from_pipe
 diff from_file from_pipe
 grep -q '^2027-03-01 ' from_file

@@ -1,0 +1,26 @@
+test "weights run in straight lines from the start through each sample" {
+  expect estimate(40, [none, none, 70, none, 170, 200]) == [50, 60, 70, 120, 170, 200]
+}
+
+test "the days after the last sample have no weight" {
+  expect estimate(40, [none, 60, none, none]) == [50, 60]
+  expect estimate(40, [none, none]) == []
+  expect estimate(40, []) == []
+}
+
+test "a flock can lose weight" { expect estimate(100, [none, 90]) == [95, 90] }
+
+test "rounding doesn't build up along a line" {
+  expect estimate(40, [none, none, 41]) == [40.333, 40.667, 41]
+}
+
+test "a new sample changes no earlier estimate" (
+  start: Weight,
+  averages: List<Weight?>,
+  next: Weight,
+) {
+  before = estimate(start, averages)
+  after = estimate(start, averages + [next])
+  expect after[..before.size] == before
+  expect after.size == averages.size + 1 and after.last() == next
+}
