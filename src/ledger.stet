@@ -1,5 +1,6 @@
 // Puts each day's figures together.
 import ./census { Count }
+import ./conversion { Totals }
 import ./growth
 import ./records { Record }
 import ./sample { Summary }
@@ -13,6 +14,7 @@ pub data Entry {
   count: Count,
   sample: Summary?,  // None if too few birds were weighed.
   weight: Weight?,   // None after the last usable sample.
+  totals: Totals,
 }
 
 pub fn build(setup: Setup, records: [Record]) -> List<Entry> {
@@ -20,10 +22,12 @@ pub fn build(setup: Setup, records: [Record]) -> List<Entry> {
   samples =
     records.map(record => sample.summarize(record.weights, setup.min_sample, setup.tolerance))
   weights = growth.estimate(setup.start_weight, samples.map(summary => summary?.average))
+  totals = conversion.running_totals(setup.placed, setup.start_weight, records, counts, weights)
   List.filled_by(records.size, at => Entry {
     record: records[at],
     count: counts[at],
     sample: samples[at],
     weight: weights.get(at),
+    totals: totals[at],
   })
 }

@@ -22,10 +22,10 @@ test "the ledger has a line for each day" with scenarios {
     "2027-03-01,2,1,1.5,\n2027-03-02,0,0,2,{ten_weights}\n2027-03-03,0,0,2.25,70 90\n",
     () => {
       expect flock("in.csv").stdout == """
-        Date        Deaths  Culls  Alive  Bird-days  Weighed  Uniformity  Weight g
-        2027-03-01       2      1     97        100        0         n/a     ~50.0
-        2027-03-02       0      0     97        197       10      80.00%      60.0
-        2027-03-03       0      0     97        294        2         n/a       n/a
+        Date        Deaths  Culls  Alive  Bird-days  Weighed  Uniformity  Weight g  Feed kg  Gain kg    FCR
+        2027-03-01       2      1     97        100        0         n/a     ~50.0    1.500    1.000  1.500
+        2027-03-02       0      0     97        197       10      80.00%      60.0    3.500    1.970  1.777
+        2027-03-03       0      0     97        294        2         n/a       n/a    5.750      n/a    n/a
 
         """
     },

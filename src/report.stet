@@ -13,6 +13,9 @@ table Column | heading: Str | alignment: unicode.Align {
   weighed    | "Weighed"    | :right
   uniformity | "Uniformity" | :right
   weight     | "Weight g"   | :right
+  feed       | "Feed kg"    | :right
+  gain       | "Gain kg"    | :right
+  conversion | "FCR"        | :right
 }
 
 pub fn render(entries: [Entry]) -> Text {
@@ -34,6 +37,9 @@ fn cell(entry: Entry, column: Column) -> Text {
       weight = entry.weight else return unavailable
       "{if entry.sample is none { "~" } else { "" }}{fixed_point(weight.units, 3, shown: 1)}"
     }
+    :feed => fixed_point(entry.totals.feed_grams, 3, shown: 3)
+    :gain => fixed_point(entry.totals.gain_milligrams else return unavailable, 6, shown: 3)
+    :conversion => fixed_point(entry.totals.ratio_thousandths else return unavailable, 3, shown: 3)
   }
 }
 

@@ -1,0 +1,92 @@
+// Feed conversion, with credit for what the lost birds gained.
+import ./census { Count, alive_after }
+import ./records { Record }
+import ./sample { is_nearest }
+import ./units { Birds, Weight }
+
+// Running totals at the end of a day. They're wide enough for any counts and weights.
+pub data Totals {
+  feed_grams: i128,
+  gain_milligrams: i128?,    // None if the day has no weight.
+  ratio_thousandths: i128?,  // None if it has no weight, or there's no gain.
+}
+
+// What the birds that were lost in the first `days` days weighed, each on the day it was lost.
+spec fn lost_weight(records: [Record], weights: [Weight], days: Int) -> Int {
+  if not (0 < days <= min(records.size, weights.size)) { return 0 }
+  lost = records[days - 1].deaths + records[days - 1].culls
+  lost_weight(records, weights, days - 1) + lost * weights[days - 1].units
+}
+
+spec fn is_ratio(ratio: i128?, feed_grams: Int, gain_milligrams: Int) -> Bool {
+  match ratio {
+    some(thousandths) =>
+      gain_milligrams > 0 and is_nearest(thousandths, feed_grams * 1_000_000, gain_milligrams)
+    none => gain_milligrams <= 0
+  }
+}
+
+// The gain is what the living birds weigh and the lost ones weighed, less what was placed.
+pub spec fn are_totals(
+  totals: Totals,
+  placed: Int,
+  start: Weight,
+  records: [Record],
+  weights: [Weight],
+  at: Int,
+) -> Bool {
+  if not (0 <= at < records.size) { return false }
+  if totals.feed_grams != records[..at + 1].sum(record => record.feed.units) { return false }
+  if at >= weights.size {
+    return totals.gain_milligrams is none and totals.ratio_thousandths is none
+  }
+
+  living_weight = alive_after(placed, records[..at + 1]) * weights[at].units
+  totals.gain_milligrams is some(gain)
+    and gain == living_weight + lost_weight(records, weights, at + 1) - placed * start.units
+    and is_ratio(totals.ratio_thousandths, totals.feed_grams, gain)
+}
+
+// Returns the totals for each record. `weights` may end before the records do.
+pub fn running_totals(
+  placed: Birds,
+  start: Weight,
+  records: [Record],
+  counts: [Count],
+  weights: [Weight],
+) -> List<Totals> {
+  proved require counts.size == records.size
+  proved require every at, count in counts { count.alive == alive_after(placed, records[..at + 1]) }
+  claim result.size == records.size
+  claim every at, totals in result { are_totals(totals, placed, start, records, weights, at) }
+
+  var days = List<Totals>(), feed_grams: i128 = 0, lost_milligrams: i128 = 0
+  for at, record in records {
+    invariant days.size == at and feed_grams == records[..at].sum(day => day.feed.units)
+    invariant at > weights.size or lost_milligrams == lost_weight(records, weights, at)
+    invariant every day, totals in days { are_totals(totals, placed, start, records, weights, day) }
+
+    feed_grams += record.feed.units
+    weight = weights.get(at) else {
+      days.push(Totals { feed_grams, gain_milligrams: none, ratio_thousandths: none })
+      continue
+    }
+
+    lost_milligrams += (i128(record.deaths) + record.culls) * weight.units
+    gain = i128(counts[at].alive) * weight.units + lost_milligrams - i128(placed) * start.units
+    days.push(Totals {
+      feed_grams,
+      gain_milligrams: gain,
+      ratio_thousandths: ratio(feed_grams, gain),
+    })
+  }
+
+  days
+}
+
+fn ratio(feed_grams: i128, gain_milligrams: i128) -> i128? {
+  claim is_ratio(result, feed_grams, gain_milligrams)
+
+  if gain_milligrams <= 0 { return none }
+  (feed_grams * 1_000_000).div_round(gain_milligrams, :half_up)
+}

@@ -1,0 +1,31 @@
+import ./census
+import ./fixtures { day }
+
+// The last day's totals for a flock of 10 birds of 100 g.
+fn final_totals(records: [Record], weights: [Weight]) -> Totals {
+  running_totals(10, 100, records, census.count(10, records), weights)[records.size - 1]
+}
+
+test "a lost bird is credited with what it gained until it was lost" {
+  // Three birds gain 100 g each and seven gain 300 g, which is 2.4 kg.
+  records = [day(1, deaths: 2, culls: 1, feed: 1), day(2, feed: 3)]
+  expect final_totals(records, [200, 400])
+    == Totals { feed_grams: 4000, gain_milligrams: 2_400_000, ratio_thousandths: 1667 }
+}
+
+test "a flock that's wholly lost keeps its gain" {
+  records = [day(1, deaths: 5, culls: 5, feed: 2), day(2)]
+  expect final_totals(records, [200, 900]).ratio_thousandths == 2000
+}
+
+test "there's no ratio without a gain" {
+  expect final_totals([day(1, feed: 1)], [100])
+    == Totals { feed_grams: 1000, gain_milligrams: 0, ratio_thousandths: none }
+  expect final_totals([day(1, feed: 1)], [90])
+    == Totals { feed_grams: 1000, gain_milligrams: -100_000, ratio_thousandths: none }
+}
+
+test "a day with no weight has its feed, but no gain or ratio" {
+  expect final_totals([day(1, feed: 1), day(2, feed: 2)], [200])
+    == Totals { feed_grams: 3000, gain_milligrams: none, ratio_thousandths: none }
+}
