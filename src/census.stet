@@ -41,22 +41,31 @@ pub spec fn is_possible(placed: Int, records: [Record], at: Int) -> Bool {
     and (at == 0 or records[at].date.day_number() == records[at - 1].date.day_number() + 1)
 }
 
+pub spec fn is_first_impossible(placed: Int, records: [Record], date: Date) -> Bool {
+  any at in 0..records.size {
+    records[at].date == date
+      and not is_possible(placed, records, at)
+      and every earlier in 0..at { is_possible(placed, records, earlier) }
+  }
+}
+
 // Returns a count for each record. A bird counts for the whole of the day on which it's lost.
 pub fn count(placed: Birds, records: [Record]) -> List<Count> {
   claim succeeds == every at in 0..records.size { is_possible(placed, records, at) }
-  claim if fails Rejected(rejected) {
-    any at in 0..records.size {
-      rejected.date == records[at].date
-        and not is_possible(placed, records, at)
-        and every earlier in 0..at { is_possible(placed, records, earlier) }
-    }
-  }
-
+  claim if fails Rejected(rejected) { is_first_impossible(placed, records, rejected.date) }
   claim if succeeds { result.size == records.size }
   claim if succeeds {
     every at, day in result {
       day.alive == alive_after(placed, records[..at + 1])
         and day.bird_days == bird_days_in(placed, records[..at + 1])
+    }
+  }
+
+  // No bird comes back to life, and an empty house earns no bird-days.
+  claim if succeeds {
+    every at in 1..result.size {
+      result[at].alive <= result[at - 1].alive <= placed
+        and (result[at - 1].alive > 0 or result[at].bird_days == result[at - 1].bird_days)
     }
   }
 

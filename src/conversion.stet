@@ -90,3 +90,58 @@ fn ratio(feed_grams: i128, gain_milligrams: i128) -> i128? {
   if gain_milligrams <= 0 { return none }
   (feed_grams * 1_000_000).div_round(gain_milligrams, :half_up)
 }
+
+// A flock that never outweighed its start is never shown a ratio, however many birds it lost.
+pub proof fn no_ratio_without_growth(
+  totals: Totals,
+  placed: Birds,
+  start: Weight,
+  records: [Record],
+  weights: [Weight],
+  at: Int,
+) {
+  require are_totals(totals, placed, start, records, weights, at)
+  require alive_after(placed, records[..at + 1]) >= 0
+  require every weight in weights { weight <= start }
+  claim totals.ratio_thousandths is none
+
+  if at < weights.size { bound_lost_weight(placed, start, records, weights, at + 1) }
+}
+
+// Losing birds that had grown never takes away from what the survivors gained.
+pub proof fn losses_cost_no_gain(
+  totals: Totals,
+  placed: Birds,
+  start: Weight,
+  records: [Record],
+  weights: [Weight],
+  at: Int,
+) {
+  require are_totals(totals, placed, start, records, weights, at) and at < weights.size
+  require every weight in weights { weight >= start }
+  claim totals.gain_milligrams is some(gain)
+    and gain >= alive_after(placed, records[..at + 1]) * (weights[at].units - start.units)
+
+  bound_lost_weight(placed, start, records, weights, at + 1)
+}
+
+proof fn bound_lost_weight(
+  placed: Int,
+  start: Weight,
+  records: [Record],
+  weights: [Weight],
+  days: Int,
+) {
+  require 0 <= days <= min(records.size, weights.size)
+
+  spec when_placed = (placed - alive_after(placed, records[..days])) * start.units
+  claim if weights.all(weight => weight <= start) {
+    lost_weight(records, weights, days) <= when_placed
+  }
+
+  claim if weights.all(weight => weight >= start) {
+    lost_weight(records, weights, days) >= when_placed
+  }
+
+  if days > 0 { bound_lost_weight(placed, start, records, weights, days - 1) }
+}

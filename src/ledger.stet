@@ -1,9 +1,9 @@
 // Puts each day's figures together.
-import ./census { Count }
-import ./conversion { Totals }
-import ./growth
+import ./census { Count, Rejected, alive_after, bird_days_in, is_first_impossible, is_possible }
+import ./conversion { Totals, are_totals }
+import ./growth { are_estimates }
 import ./records { Record }
-import ./sample { Summary }
+import ./sample { Summary, is_summary }
 import ./units { Birds, SampleSize, Tolerance, Weight }
 
 // What the grower says about the flock, apart from the daily records.
@@ -17,17 +17,59 @@ pub data Entry {
   totals: Totals,
 }
 
+spec fn has_counts(entries: [Entry], setup: Setup, records: [Record]) -> Bool {
+  entries.size == records.size and every at, entry in entries {
+    entry.record == records[at]
+      and entry.count.alive == alive_after(setup.placed, records[..at + 1])
+      and entry.count.bird_days == bird_days_in(setup.placed, records[..at + 1])
+  }
+}
+
+spec fn has_sample(entry: Entry, setup: Setup) -> Bool {
+  weighed = entry.record.weights
+  match entry.sample {
+    some(summary) =>
+      weighed.size >= setup.min_sample and is_summary(summary, weighed, setup.tolerance)
+    none => weighed.size < setup.min_sample
+  }
+}
+
+spec fn has_totals(entries: [Entry], setup: Setup, records: [Record], weights: [Weight]) -> Bool {
+  are_estimates(weights, setup.start_weight, entries.map(entry => entry.sample?.average))
+    and every at, entry in entries {
+      entry.weight == weights.get(at)
+        and are_totals(entry.totals, setup.placed, setup.start_weight, records, weights, at)
+    }
+}
+
+// Returns an entry for each record.
 pub fn build(setup: Setup, records: [Record]) -> List<Entry> {
+  claim succeeds == every at in 0..records.size { is_possible(setup.placed, records, at) }
+  claim if fails Rejected(rejected) { is_first_impossible(setup.placed, records, rejected.date) }
+  claim if succeeds { has_counts(result, setup, records) }
+  claim if succeeds {
+    every entry in result { has_sample(entry, setup) }
+  }
+
+  claim if succeeds {
+    any weights: List<Weight> { has_totals(result, setup, records, weights) }
+  }
+
   counts = census.count(setup.placed, records)
   samples =
     records.map(record => sample.summarize(record.weights, setup.min_sample, setup.tolerance))
-  weights = growth.estimate(setup.start_weight, samples.map(summary => summary?.average))
+  averages = samples.map(summary => summary?.average)
+  weights = growth.estimate(setup.start_weight, averages)
   totals = conversion.running_totals(setup.placed, setup.start_weight, records, counts, weights)
-  List.filled_by(records.size, at => Entry {
+  entries = List.filled_by(records.size, at => Entry {
     record: records[at],
     count: counts[at],
     sample: samples[at],
     weight: weights.get(at),
     totals: totals[at],
   })
+
+  prove entries.map(entry => entry.sample?.average) == averages
+  prove has_totals(entries, setup, records, weights)
+  entries
 }
