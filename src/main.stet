@@ -31,7 +31,7 @@ fn ledger_text(options: Options, input: [u8]) -> Text {
     tolerance: options.within,
   }
 
-  report.render(ledger.build(setup, records.parse(text)))
+  report.render(setup, ledger.build(setup, records.parse(text)))
 }
 
 type NotText {}

@@ -17,7 +17,7 @@ fn refused(message: Str) -> CommandResult {
   CommandResult { exit_code: 1, stderr: "flock: {message}\n" }
 }
 
-test "the ledger has a line for each day" with scenarios {
+test "the ledger has a line for each day, a key and a summary" with scenarios {
   with_records(
     "2027-03-01,2,1,1.5,\n2027-03-02,0,0,2,{ten_weights}\n2027-03-03,0,0,2.25,70 90\n",
     () => {
@@ -26,6 +26,15 @@ test "the ledger has a line for each day" with scenarios {
         2027-03-01       2      1     97        100        0         n/a     ~50.0    1.500    1.000  1.500
         2027-03-02       0      0     97        197       10      80.00%      60.0    3.500    1.970  1.777
         2027-03-03       0      0     97        294        2         n/a       n/a    5.750      n/a    n/a
+
+        Feed, gain and FCR (feed conversion) are running figures, and gain includes the lost birds'.
+        ~ is estimated between samples. n/a is unavailable: uniformity needs 10 birds weighed that day,
+        weight and gain need such a sample that day or later, and FCR also needs a gain above 0.
+
+        Birds            97 alive of 100, with 2 dead and 1 culled
+        Bird-days        294 through 2027-03-03
+        Feed conversion  1.777 through 2027-03-02, adjusted for losses
+        Uniformity       80.00% within 10% of the average on 2027-03-02
 
         """
     },
@@ -72,5 +81,28 @@ test "an option that's out of range is refused" with scenarios {
     outcome = flock("in.csv {option}")
     expect outcome.exit_code == 2 and outcome.stdout == ""
     expect outcome.stderr.contains("{option.cut(' ').0}: must be")
+  })
+}
+
+test "the summary says why a figure is unavailable" with scenarios {
+  with_records("2027-03-01,0,0,1,50 70\n2027-03-02,0,0,1,39 41\n", () => {
+    expect flock("in.csv").stdout.ends_with("""
+      Feed conversion  unavailable: no sample has 10 birds or more (see --min-sample)
+      Uniformity       unavailable: no sample has 10 birds or more (see --min-sample)
+
+      """)
+
+    // The first day had a ratio, but it's out of date.
+    expect flock("in.csv --min-sample 2 --within 2.5").stdout.ends_with("""
+      Feed conversion  unavailable: no weight was gained through 2027-03-02
+      Uniformity       100.00% within 2.5% of the average on 2027-03-02
+
+      """)
+  })
+}
+
+test "a flock may have no records yet" with scenarios {
+  with_records("", () => {
+    expect flock("in.csv") == CommandResult { stdout: "There are no daily records yet.\n" }
   })
 }

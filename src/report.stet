@@ -1,6 +1,6 @@
 // Lays the ledger out for a terminal.
 import unicode
-import ./ledger { Entry }
+import ./ledger { Entry, Setup }
 
 const unavailable = "n/a"
 
@@ -18,7 +18,12 @@ table Column | heading: Str | alignment: unicode.Align {
   conversion | "FCR"        | :right
 }
 
-pub fn render(entries: [Entry]) -> Text {
+pub fn render(setup: Setup, entries: [Entry]) -> Text {
+  last = entries.last() else return "There are no daily records yet.\n"
+  [daily_table(entries), key(setup), summary(setup, entries, last)].join("\n")
+}
+
+fn daily_table(entries: [Entry]) -> Text {
   var rows: List<List<Text>> = [Column.all.map(column => Text(column.heading))]
   for entry in entries { rows.push(Column.all.map(column => cell(entry, column))) }
   unicode.format_table(rows, Column.all.map(column => column.alignment))
@@ -41,6 +46,42 @@ fn cell(entry: Entry, column: Column) -> Text {
     :gain => fixed_point(entry.totals.gain_milligrams else return unavailable, 6, shown: 3)
     :conversion => fixed_point(entry.totals.ratio_thousandths else return unavailable, 3, shown: 3)
   }
+}
+
+fn key(setup: Setup) -> Text {
+  """
+    Feed, gain and FCR (feed conversion) are running figures, and gain includes the lost birds'.
+    ~ is estimated between samples. {unavailable} is unavailable: uniformity needs {setup.min_sample} birds weighed that day,
+    weight and gain need such a sample that day or later, and FCR also needs a gain above 0.
+
+    """
+}
+
+// The flock as it stands. The figures that need a weight are those of the latest usable sample.
+fn summary(setup: Setup, entries: [Entry], last: Entry) -> Text {
+  deaths = entries.sum(entry => entry.record.deaths)
+  culls = entries.sum(entry => entry.record.culls)
+  too_thin = "unavailable: no sample has {setup.min_sample} birds or more (see --min-sample)"
+  var conversion = too_thin, uniformity = too_thin
+  if entries.last_where(entry => entry.sample is not none) is some(sampled) {
+    date = sampled.record.date
+    conversion = if sampled.totals.ratio_thousandths is none {
+      "unavailable: no weight was gained through {date}"
+    } else {
+      "{cell(sampled, :conversion)} through {date}, adjusted for losses"
+    }
+
+    band = "{setup.tolerance}".without_trailing_zeros()
+    uniformity = "{cell(sampled, :uniformity)} within {band}% of the average on {date}"
+  }
+
+  """
+    Birds            {last.count.alive} alive of {setup.placed}, with {deaths} dead and {culls} culled
+    Bird-days        {last.count.bird_days} through {last.record.date}
+    Feed conversion  {conversion}
+    Uniformity       {uniformity}
+
+    """
 }
 
 // Writes a number that's counted in units of `places` decimals, rounded to `shown` decimals.
