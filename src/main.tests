@@ -1,5 +1,7 @@
 // These tests run the real main on a simulated machine.
 import server/scenarios { CommandResult, run_command }
+import ./fixtures { date }
+import ./model
 
 const header = "date,deaths,culls,feed_kg,weights_g\n"
 const ten_weights = "53 55 60 60 60 60 60 60 65 67"
@@ -104,5 +106,51 @@ test "the summary says why a figure is unavailable" with scenarios {
 test "a flock may have no records yet" with scenarios {
   with_records("", () => {
     expect flock("in.csv") == CommandResult { stdout: "There are no daily records yet.\n" }
+  })
+}
+
+type SmallFlock = Int where 1 <= it <= 60
+type WholePercent = Int where 0 <= it <= 100
+
+test "the printed ledger matches a model that follows each bird" (
+  placed: SmallFlock,
+  percent: WholePercent,
+  days: List<model.Day>,
+) with scenarios {
+  var rows = ""
+  for at, day in days {
+    weights = day.weights.map(weight => "{weight}").join(" ")
+    rows.add(
+      "{date(at + 1)},{day.deaths},{day.culls},0.{Int(day.feed_grams).zero_pad(3)},{weights}\n"
+    )
+  }
+
+  with_records(rows, () => {
+    printed = run_command("in.csv --birds {placed} --within {percent} {model.options}")
+    match model.outcome(placed, percent, days) {
+      :rejected(day) => {
+        expect printed.exit_code == 1 and printed.stdout == ""
+        expect printed.stderr.starts_with("flock: {date(day)}: ")
+      }
+      :ledger(expected) => {
+        expect printed.exit_code == 0
+        for at, cells in expected {
+          expect printed.stdout.lines()[at + 1].words().list().join(" ")
+            == "{date(at + 1)} {cells.join(" ")}"
+        }
+      }
+    }
+  })
+}
+
+test "damaged records are read or refused, and never cause a panic" (position: u16, new_byte: u8?)
+    with scenarios {
+  var input = concat([header, "2027-03-01,2,1,1.5,\n2027-03-02,0,0,2,{ten_weights}\n"])
+  at = Int(position) % input.size
+  if new_byte is some(byte) { input[at] = byte } else { input.truncate(at) }
+  with_records("", () => {
+    printed = flock("-", input)
+    expect (printed.exit_code == 0 and printed.stderr == "")
+      or (printed.exit_code == 1 and printed.stdout == "")
   })
 }

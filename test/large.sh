@@ -1,0 +1,36 @@
+#!/bin/sh
+# Runs the built program on far more than a flock's worth of records, and on the largest numbers.
+set -e
+
+header=date,deaths,culls,feed_kg,weights_g
+
+expect_line() {
+  grep -qxF -- "$1" out || { echo "expected '$1', but got:"; tail -n 4 out; exit 1; }
+}
+
+# 100 years of one death a day. A bird gains 1 g a day, and only the last day has a sample, of a
+# million birds. So the flock gains 1 g for each bird-day.
+awk -v header=$header 'BEGIN {
+  print header
+  split("31 28 31 30 31 30 31 31 30 31 30 31", month_days)
+  for (year = 2000; year < 2100; year++)
+    for (month = 1; month <= 12; month++)
+      for (day = 1; day <= month_days[month] + (month == 2 && year % 4 == 0); day++)
+        printf "%s%d-%02d-%02d,1,0,200,", (days++ ? "\n" : ""), year, month, day
+  for (i = 0; i < 250000; i++) printf "30000 36565 36565 43130 "
+}' > century.csv
+"$PROGRAM" century.csv --birds 100000 --weight 40 > out
+expect_line 'Bird-days        2985480450 through 2099-12-31'
+expect_line 'Feed conversion  2.447 through 2099-12-31, adjusted for losses'
+expect_line 'Uniformity       50.00% within 10% of the average on 2099-12-31'
+
+most=9223372036854775807
+heaviest=9223372036854775.807
+cat > largest.csv <<END
+$header
+9999-12-30,0,0,$heaviest,
+9999-12-31,$most,0,$heaviest,$heaviest $heaviest
+END
+"$PROGRAM" largest.csv --birds $most --weight 0.001 --min-sample 2 --within 100 > out
+expect_line 'Bird-days        18446744073709551614 through 9999-12-31'
+grep -q ' 18446744073709551.614  85070591730234615838173535747377.725  0.000$' out
