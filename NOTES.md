@@ -17,3 +17,17 @@
 5. An estimated weight is never outside the two measured weights on either side of it.
 6. Uniformity is the share of a sample's birds that are within my percentage of its average.
 7. I'm never shown a figure that rests on too thin a sample, or on no gain. It's shown as unavailable.
+
+## Other rules that a user would notice
+- Feed and weights take up to 3 decimals, and the percentage up to 2. More are refused, not rounded.
+- Average and estimated weights are rounded to the milligram before the gain is worked out. Whether a
+  bird is uniform goes by the exact average.
+- Printed figures are rounded to the nearest, with halves away from zero. A gain may be negative.
+- The summary's feed conversion and uniformity are those of the latest usable sample, with its date.
+  If there's no gain on that day, an earlier day's ratio isn't shown in its place.
+- Feed and weights aren't checked against the birds alive. A sample may be larger than the flock, as
+  when a platform scale weighs a bird twice, and feed still counts when no birds are left.
+- Columns may be in any order, and headings in either case. Blank rows and spaces around cells are
+  ignored. The file has to be UTF-8.
+- Only the first fault is reported, and a cell that can't be read comes before an impossible record.
+- A file with a header and no records isn't an error.
