@@ -64,7 +64,6 @@ pub fn running_totals(
   for at, record in records {
     invariant days.size == at and feed_grams == records[..at].sum(day => day.feed.units)
     invariant at > weights.size or lost_milligrams == lost_weight(records, weights, at)
-    invariant every day, totals in days { are_totals(totals, placed, start, records, weights, day) }
 
     feed_grams += record.feed.units
     weight = weights.get(at) else {

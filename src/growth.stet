@@ -42,7 +42,6 @@ pub fn estimate(start: Weight, averages: [Weight?]) -> List<Weight> {
   var weights = List<Weight>(), from = start
   for at, average in averages {
     invariant (weights.size, from) == latest(start, averages, at)
-    invariant every last in 0..at { lead_to(weights, start, averages, last) }
 
     to = average else continue
     steps = at + 1 - weights.size

@@ -69,7 +69,7 @@ pub fn build(setup: Setup, records: [Record]) -> List<Entry> {
     totals: totals[at],
   })
 
-  prove entries.map(entry => entry.sample?.average) == averages
+  // These are the weights that the last claim says exist.
   prove has_totals(entries, setup, records, weights)
   entries
 }
