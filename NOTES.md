@@ -29,5 +29,7 @@
   when a platform scale weighs a bird twice, and feed still counts when no birds are left.
 - Columns may be in any order, and headings in either case. Blank rows and spaces around cells are
   ignored. The file has to be UTF-8.
+- A blank row is one whose cells are all empty or spaces, however many it has, even above the header.
+- One of the five columns is refused if it's there twice. Other columns may share a heading.
 - Only the first fault is reported, and a cell that can't be read comes before an impossible record.
 - A file with a header and no records isn't an error.

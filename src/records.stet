@@ -23,6 +23,7 @@ pub table Column | expected: Str {
 
 pub type Unreadable =
   | missing_column(Column)
+  | repeated_column(Column)
   | bad_cell(line: Int, date: Date?, column: Column, found: Text)
 
 Unreadable is Shown {
@@ -30,6 +31,7 @@ Unreadable is Shown {
     match self {
       :missing_column(column) => "the header has no {column.name} column, and needs "
         + Column.all.map(needed => needed.name).join(",")
+      :repeated_column(column) => "the header has more than one {column.name} column"
       :bad_cell(line, date, column, found) => {
         place = if date is some(known) { "{known} (line {line})" } else { "line {line}" }
         "{place}: {column.name} should be {column.expected}, but has \"{found}\""
@@ -38,30 +40,57 @@ Unreadable is Shown {
   }
 }
 
+// `positions` says where each column is in a row, in the order of `Column.all`.
+type Header { width: Int, positions: List<Int> }
+
 pub fn parse(text: Str) -> List<Record> {
-  var reader = csv.named_reader(text, ',')
-  reader.rename_columns(name => name.trim().lower_ascii())
-  for column in Column.all {
-    if not reader.names.any(name => name == column.name) { fail Unreadable.missing_column(column) }
-  }
+  // csv's named reader would refuse a blank row of another width, and any repeated heading.
+  var reader = csv.reader(text, ',')
+  if not next_filled_row(edit reader) { fail Unreadable.missing_column(:date) }
+  header = parse_header(reader.row)
 
   var records = List<Record>()
-  while reader.next() {
-    // Spreadsheets often end a file with rows of empty cells.
-    if reader.row.all(text_in_cell => text_in_cell.is_blank()) { continue }
-    records.push(parse_row(reader))
+  while next_filled_row(edit reader) {
+    if reader.row.size != header.width {
+      fail csv.ParseError { line: reader.line, kind: :wrong_cell_count }
+    }
+
+    records.push(parse_row(header, reader))
   }
 
   records
 }
 
-fn parse_row(row: csv.Reader) -> Record {
-  date = Date.parse(cell(row, :date)) else fail bad_cell(row, :date)
-  deaths = parse_birds(cell(row, :deaths)) else fail bad_cell(row, :deaths)
-  culls = parse_birds(cell(row, :culls)) else fail bad_cell(row, :culls)
-  feed = parse_feed(cell(row, :feed_kg)) else fail bad_cell(row, :feed_kg)
+// Moves to the next row that isn't blank, and returns false if there's none. Spreadsheets write a
+// blank row as empty cells.
+fn next_filled_row(edit reader: csv.Reader) -> Bool {
+  while reader.next() {
+    if not reader.row.all(text_in_cell => text_in_cell.is_blank()) { return true }
+  }
+
+  false
+}
+
+fn parse_header(row: [Text]) -> Header {
+  names = row.map(heading => heading.trim().lower_ascii())
+  var positions = List<Int>()
+  for column in Column.all {
+    position =
+      names.find_where(name => name == column.name) else fail Unreadable.missing_column(column)
+    if names.count(name => name == column.name) > 1 { fail Unreadable.repeated_column(column) }
+    positions.push(position)
+  }
+
+  Header { width: row.size, positions }
+}
+
+fn parse_row(header: Header, row: csv.Reader) -> Record {
+  date = Date.parse(cell(header, row, :date)) else fail bad_cell(header, row, :date)
+  deaths = parse_birds(cell(header, row, :deaths)) else fail bad_cell(header, row, :deaths)
+  culls = parse_birds(cell(header, row, :culls)) else fail bad_cell(header, row, :culls)
+  feed = parse_feed(cell(header, row, :feed_kg)) else fail bad_cell(header, row, :feed_kg)
   var weights = List<Weight>()
-  for word in cell(row, :weights_g).words() {
+  for word in cell(header, row, :weights_g).words() {
     weight = parse_weight(word) else fail Unreadable.bad_cell(row.line, date, :weights_g, word)
     weights.push(weight)
   }
@@ -73,10 +102,10 @@ fn parse_birds(text: Str) -> Birds? { Birds.of(try text.to_int()) }
 fn parse_feed(text: Str) -> Feed? { Feed.of(try Kilograms.read(text)) }
 fn parse_weight(text: Str) -> Weight? { Weight.of(try Grams.read(text)) }
 
-fn cell(row: csv.Reader, column: Column) -> Str {
-  (row.get(column.name) else panic("the header has every column, and so does each row")).trim()
+fn cell(header: Header, reader: csv.Reader, column: Column) -> Str {
+  reader.row[header.positions[Int(column)]].trim()
 }
 
-fn bad_cell(row: csv.Reader, column: Column) -> Unreadable {
-  :bad_cell(row.line, Date.parse(cell(row, :date)), column, cell(row, column))
+fn bad_cell(header: Header, row: csv.Reader, column: Column) -> Unreadable {
+  :bad_cell(row.line, Date.parse(cell(header, row, :date)), column, cell(header, row, column))
 }

@@ -1,3 +1,5 @@
+import ./fixtures { day }
+
 const header = "date,deaths,culls,feed_kg,weights_g\n"
 
 // Returns the message with which the text is refused.
@@ -19,10 +21,38 @@ test "a spreadsheet's export is read, whatever the order of its columns" {
   expect parse(text) == [Record { date, deaths: 1, culls: 2, feed: 12.25, weights: [41.5, 43] }]
 }
 
+test "a blank row is ignored wherever it is, and however many cells it has" {
+  blank = each("", "   ", "\t", ",", ",,,,", " , ,,,,,,", `"",""`) + each("\n", "\r\n")
+  rows = [Text(header), "2027-03-01,1,0,1,\n", "2027-03-02,0,2,3,40\n"]
+  at = each(0..=rows.size)
+  expect parse(rows[..at].join("") + blank + rows[at..].join(""))
+    == [day(1, deaths: 1, feed: 1), day(2, culls: 2, feed: 3, weights: [40])]
+}
+
+test "a fault's line counts the blank rows above it" {
+  expect parse(",,\n{header} \n\nx,0,0,1,\n") fails Unreadable.bad_cell(5, none, :date, "x")
+  expect parse(",,\n{header} \n\nx\n") fails csv.ParseError { line: 5, kind: :wrong_cell_count }
+}
+
+test "a row with only a note isn't blank" {
+  expect parse("notes,{header}hot,,,,,\n") fails Unreadable.bad_cell(2, none, :date, "")
+}
+
+test "other columns are ignored, even if they share a heading" {
+  other = each("notes", "Notes ", "")
+  expect parse("notes,{other},{header}a,b,2027-03-01,1,0,1,\n") == [day(1, deaths: 1, feed: 1)]
+}
+
+test "a column that's needed can't be given twice" {
+  column = each(Column.all)
+  expect refusal(" {column.name.upper_ascii()},{header}")
+    == "the header has more than one {column.name} column"
+}
+
 test "a missing column is named" {
   expect refusal("date,deaths,feed_kg,weights_g\n")
     == "the header has no culls column, and needs date,deaths,culls,feed_kg,weights_g"
-  expect parse("") fails Unreadable.missing_column(:date)
+  expect parse(each("", " \n,,\n")) fails Unreadable.missing_column(:date)
 }
 
 test "a bad cell is refused with its date and line" {
