@@ -31,5 +31,6 @@
   ignored. The file has to be UTF-8.
 - A blank row is one whose cells are all empty or spaces, however many it has, even above the header.
 - One of the five columns is refused if it's there twice. Other columns may share a heading.
+- A stray or unclosed quote is refused in any column, since it could hide the rows after it.
 - Only the first fault is reported, and a cell that can't be read comes before an impossible record.
 - A file with a header and no records isn't an error.

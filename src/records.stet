@@ -2,6 +2,7 @@
 // concern.
 import csv
 import time { Date }
+import unicode
 import ./units { Birds, Feed, Grams, Kilograms, Weight }
 
 pub data Record {
@@ -44,8 +45,10 @@ Unreadable is Shown {
 type Header { width: Int, positions: List<Int> }
 
 pub fn parse(text: Str) -> List<Record> {
+  strict = csv.repair(text, ',', csv.Leniency { trim_around_quotes: true })
+
   // csv's named reader would refuse a blank row of another width, and any repeated heading.
-  var reader = csv.reader(text, ',')
+  var reader = csv.reader(strict, ',')
   if not next_filled_row(edit reader) { fail Unreadable.missing_column(:date) }
   header = parse_header(reader.row)
 
@@ -72,7 +75,7 @@ fn next_filled_row(edit reader: csv.Reader) -> Bool {
 }
 
 fn parse_header(row: [Text]) -> Header {
-  names = row.map(heading => heading.trim().lower_ascii())
+  names = row.map(heading => unicode.trim(heading).lower_ascii())
   var positions = List<Int>()
   for column in Column.all {
     position =
@@ -103,7 +106,7 @@ fn parse_feed(text: Str) -> Feed? { Feed.of(try Kilograms.read(text)) }
 fn parse_weight(text: Str) -> Weight? { Weight.of(try Grams.read(text)) }
 
 fn cell(header: Header, reader: csv.Reader, column: Column) -> Str {
-  reader.row[header.positions[Int(column)]].trim()
+  unicode.trim(reader.row[header.positions[Int(column)]])
 }
 
 fn bad_cell(header: Header, row: csv.Reader, column: Column) -> Unreadable {

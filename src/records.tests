@@ -1,3 +1,4 @@
+import random
 import ./fixtures { day }
 
 const header = "date,deaths,culls,feed_kg,weights_g\n"
@@ -12,6 +13,68 @@ test "a record reads back as it was written" (record: Record) {
   weights = record.weights.map(weight => "{weight}").join(" ")
   line = "{record.date},{record.deaths},{record.culls},{record.feed},{weights}"
   expect parse(header + line) == [record]
+}
+
+// Writes the cells in the given order, with quotes, spaces and blank rows scattered among them.
+fn untidy_row(cells: [Text], order: [Int], edit rng: random.Rng) -> Text {
+  spaces = ["", " ", " \t "]
+  var written = List<Text>()
+  for at in order {
+    quote = if cells[at].contains(",") or rng.below(2) == 0 { `"` } else { "" }
+    written.push("{spaces[rng.below(3)]}{quote}{cells[at]}{quote}{spaces[rng.below(3)]}")
+  }
+
+  ending = ["\n", "\r\n"][rng.below(2)]
+  blank = if rng.below(3) == 0 {
+    spaces[rng.below(3)] + ",".repeat(rng.below(9)) + ending
+  } else {
+    ""
+  }
+
+  blank + written.join(",") + ending
+}
+
+test "records read back the same from any layout" (records: List<Record>, seed: u64) {
+  var rng = random.new(seed), order = [0, 1, 2, 3, 4, 5, 6]
+  rng.shuffle(edit order)
+  headings: List<Text> = ["Date", "deaths", "CULLS", "feed_kg", "Weights_g", "notes", "notes"]
+  var text = untidy_row(headings, order, edit rng)
+  for record in records {
+    cells: List<Text> = [
+      "{record.date}",
+      "{record.deaths}",
+      "{record.culls}",
+      "{record.feed}",
+      record.weights.map(weight => "{weight}").join(" "),
+      "hot,\nhumid",
+      "7",
+    ]
+
+    text.add(untidy_row(cells, order, edit rng))
+  }
+
+  expect parse(text) == records
+}
+
+test "spaces around a cell are ignored, even outside its quotes or if they're no-break spaces" {
+  weights = each(` "40 41"`, `"40 41" `, `" 40 41 "`, "\u{a0}40 41\u{a0}")
+  expect parse("\u{a0}{header}2027-03-01,0,0,0,{weights}\n") == [day(1, weights: [40, 41])]
+}
+
+test "a no-break space inside a weight doesn't make two birds of it" {
+  expect parse(header + "2027-03-01,0,0,0,1\u{a0}250") fails Unreadable.bad_cell(
+    2,
+    _,
+    :weights_g,
+    _,
+  )
+}
+
+test "a quote that isn't closed can't hide the records after it" {
+  note = each(`"hot`, ` "hot`, `raised 2"`)
+  expect parse(
+    "notes,{header}{note},2027-03-01,0,0,1,\n,2027-03-02,0,0,1,\n"
+  ) fails csv.ParseError { line: 2, .. }
 }
 
 test "a spreadsheet's export is read, whatever the order of its columns" {
