@@ -70,6 +70,7 @@ Proved, for any records once they've been read:
   outside them.
 - Each day's feed, gain, FCR and uniformity are as described above, and are unavailable just when
   the samples are too thin or, for FCR, there's no gain.
+- Averages, estimates, uniformity and FCR are rounded to the nearest, with halves away from zero.
 - Losses can't give an FCR to a flock that never outweighed its start. Nor can they take away from
   the survivors' gain in a flock that never fell below it.
 

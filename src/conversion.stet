@@ -1,8 +1,7 @@
 // Feed conversion, with credit for what the lost birds gained.
 import ./census { Count, alive_after }
 import ./records { Record }
-import ./sample { is_nearest }
-import ./units { Birds, Weight }
+import ./units { Birds, Weight, is_rounded }
 
 // Running totals at the end of a day. They're wide enough for any counts and weights.
 pub data Totals {
@@ -21,7 +20,7 @@ spec fn lost_weight(records: [Record], weights: [Weight], days: Int) -> Int {
 spec fn is_ratio(ratio: i128?, feed_grams: Int, gain_milligrams: Int) -> Bool {
   match ratio {
     some(thousandths) =>
-      gain_milligrams > 0 and is_nearest(thousandths, feed_grams * 1_000_000, gain_milligrams)
+      gain_milligrams > 0 and is_rounded(thousandths, feed_grams * 1_000_000, gain_milligrams)
     none => gain_milligrams <= 0
   }
 }

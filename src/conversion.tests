@@ -18,6 +18,10 @@ test "a flock that's wholly lost keeps its gain" {
   expect final_totals(records, [200, 900]).ratio_thousandths == 2000
 }
 
+test "half a thousandth of a ratio is rounded up" {
+  expect final_totals([day(1, feed: 2.001)], [300]).ratio_thousandths == 1001
+}
+
 test "there's no ratio without a gain" {
   expect final_totals([day(1, feed: 1)], [100])
     == Totals { feed_grams: 1000, gain_milligrams: 0, ratio_thousandths: none }

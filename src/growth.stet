@@ -1,6 +1,5 @@
 // Estimates a bird's weight on the days between samples.
-import ./sample { is_nearest }
-import ./units { Grams, Weight }
+import ./units { Grams, Weight, is_rounded }
 
 // The latest measurement before the day at `end`, as the days that it covers and its weight.
 spec fn latest(start: Weight, averages: [Weight?], end: Int) -> (Int, Weight) {
@@ -13,7 +12,7 @@ spec fn latest(start: Weight, averages: [Weight?], end: Int) -> (Int, Weight) {
 // Whether `weight` is, to the milligram, `step` of `steps` along the line from `from` to `to`, and
 // isn't outside those two.
 spec fn is_on_line(weight: Weight, from: Weight, to: Weight, step: Int, steps: Int) -> Bool {
-  is_nearest(weight.units, from.units * (steps - step) + to.units * step, steps)
+  is_rounded(weight.units, from.units * (steps - step) + to.units * step, steps)
     and min(from, to) <= weight <= max(from, to)
 }
 

@@ -14,6 +14,10 @@ test "rounding doesn't build up along a line" {
   expect estimate(40, [none, none, 41]) == [40.333, 40.667, 41]
 }
 
+test "half a milligram is rounded up, whether the flock gains or loses" {
+  expect estimate(40, [none, 40.001, none, 40]) == [40.001, 40.001, 40.001, 40]
+}
+
 test "a new sample changes no earlier estimate" (
   start: Weight,
   averages: List<Weight?>,

@@ -97,3 +97,4 @@ fn fixed_point(units: i128, places: Int, shown: Int) -> Text {
 expect fixed_point(40_050, 3, shown: 1) == "40.1"
 expect fixed_point(-7_000, 6, shown: 3) == "-0.007"
 expect fixed_point(-499, 6, shown: 3) == "0.000"
+expect fixed_point(-500, 6, shown: 3) == "-0.001"

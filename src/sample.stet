@@ -1,12 +1,7 @@
 // What one day's sample weights say about the flock.
-import ./units { Grams, Percent, SampleSize, Tolerance, Weight }
+import ./units { Grams, Percent, SampleSize, Tolerance, Weight, is_rounded }
 
 pub data Summary { average: Weight, uniformity: Percent }
-
-// Whether `value` is a whole number that's nearest to `numerator / denominator`.
-pub spec fn is_nearest(value: Int, numerator: Int, denominator: Int) -> Bool {
-  -denominator <= 2 * (value * denominator - numerator) <= denominator
-}
 
 spec fn milligrams(weights: [Weight]) -> Int { weights.sum(weight => weight.units) }
 
@@ -19,8 +14,8 @@ spec fn is_in_band(weight: Weight, weights: [Weight], tolerance: Tolerance) -> B
 
 pub spec fn is_summary(summary: Summary, weights: [Weight], tolerance: Tolerance) -> Bool {
   in_band = weights.count(weight => is_in_band(weight, weights, tolerance))
-  is_nearest(summary.average.units, milligrams(weights), weights.size)
-    and is_nearest(summary.uniformity.units, 10_000 * in_band, weights.size)
+  is_rounded(summary.average.units, milligrams(weights), weights.size)
+    and is_rounded(summary.uniformity.units, 10_000 * in_band, weights.size)
 }
 
 // Returns none if the sample is too thin.

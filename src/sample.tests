@@ -12,6 +12,15 @@ test "the band is around the exact average, and not the rounded one" {
   expect summarize([100, 100, 100.001], 2, 0) == Summary { average: 100, uniformity: 0 }
 }
 
+test "a half is rounded up" {
+  expect summarize([40, 40.001], 2, 10)?.average == 40.001
+
+  // One bird in 32 is 3.125%.
+  var weights: List<Weight> = [100, 40, 130, 130]
+  for _ in 0..14 { weights.extend([50, 150]) }
+  expect uniformity(weights, 10) == 3.13
+}
+
 test "a flock of two sizes can have no bird near its average" {
   expect summarize([1000, 3000, 1000, 3000], 2, 10) == Summary { average: 2000, uniformity: 0 }
 }
