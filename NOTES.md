@@ -33,4 +33,5 @@
 - One of the five columns is refused if it's there twice. Other columns may share a heading.
 - A stray or unclosed quote is refused in any column, since it could hide the rows after it.
 - Only the first fault is reported, and a cell that can't be read comes before an impossible record.
+  A record with both a wrong date and too many losses is rejected for its date.
 - A file with a header and no records isn't an error.

@@ -63,7 +63,7 @@ date, and no ledger is printed.
 ## What's proved and what's tested
 Proved, for any records once they've been read:
 - They're rejected exactly when one loses more birds than were alive or isn't for the next day, and
-  the rejection has the first such record's date.
+  the rejection has the first such record's date, a reason that's true of it, and the right numbers.
 - Each day's living birds are those placed less those lost, and bird-days add up the birds that
   began each day.
 - Each weight is the nearest milligram to the line between the measurements around it, and is never

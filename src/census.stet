@@ -34,16 +34,39 @@ pub spec fn bird_days_in(placed: Int, days: [Record]) -> Int {
   bird_days_in(placed, earlier) + alive_after(placed, earlier)
 }
 
+// The first record may have any date.
+spec fn is_next_day(records: [Record], at: Int) -> Bool {
+  if not (0 < at < records.size) { return true }
+  records[at].date.day_number() == records[at - 1].date.day_number() + 1
+}
+
 // Whether the record at `at` can follow those before it.
 pub spec fn is_possible(placed: Int, records: [Record], at: Int) -> Bool {
   0 <= at < records.size
     and records[at].deaths + records[at].culls <= alive_after(placed, records[..at])
-    and (at == 0 or records[at].date.day_number() == records[at - 1].date.day_number() + 1)
+    and is_next_day(records, at)
 }
 
-pub spec fn is_first_impossible(placed: Int, records: [Record], date: Date) -> Bool {
+// Whether `reason` is true of the record at `at`, and has its numbers. A wrong date comes first,
+// since the birds alive on such a day aren't known.
+spec fn is_reason(reason: Reason, placed: Int, records: [Record], at: Int) -> Bool {
+  if not (0 <= at < records.size) { return false }
+  match reason {
+    :too_many_lost(deaths, culls, alive) => is_next_day(records, at)
+      and deaths == records[at].deaths
+      and culls == records[at].culls
+      and alive == alive_after(placed, records[..at])
+      and deaths + culls > alive
+    :not_next_day(previous) =>
+      at > 0 and previous == records[at - 1].date and not is_next_day(records, at)
+  }
+}
+
+// Whether `rejected` has the date of the first impossible record, and says what's wrong with it.
+pub spec fn is_first_impossible(placed: Int, records: [Record], rejected: Rejected) -> Bool {
   any at in 0..records.size {
-    records[at].date == date
+    records[at].date == rejected.date
+      and is_reason(rejected.reason, placed, records, at)
       and not is_possible(placed, records, at)
       and every earlier in 0..at { is_possible(placed, records, earlier) }
   }
@@ -52,7 +75,7 @@ pub spec fn is_first_impossible(placed: Int, records: [Record], date: Date) -> B
 // Returns a count for each record. A bird counts for the whole of the day on which it's lost.
 pub fn count(placed: Birds, records: [Record]) -> List<Count> {
   claim succeeds == every at in 0..records.size { is_possible(placed, records, at) }
-  claim if fails Rejected(rejected) { is_first_impossible(placed, records, rejected.date) }
+  claim if fails Rejected(rejected) { is_first_impossible(placed, records, rejected) }
   claim if succeeds { result.size == records.size }
   claim if succeeds {
     every at, day in result {

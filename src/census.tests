@@ -34,4 +34,9 @@ test "a repeated, missing or earlier day is rejected" {
     == Rejected { date: date(n), reason: :not_next_day(date(2)) }
 }
 
+test "a record with a wrong date and too many losses is rejected for its date" {
+  expect rejection(10, [day(1), day(3, deaths: 11)])
+    == Rejected { date: date(3), reason: :not_next_day(date(1)) }
+}
+
 expect count(10, []) == []

@@ -69,6 +69,14 @@ test "an impossible record is rejected with its date, and no ledger is printed" 
   })
 }
 
+test "a cell that can't be read is reported before an earlier impossible record" with scenarios {
+  with_records("2027-03-01,101,0,1,\n2027-03-02,0,x,1,\n2027-03-03,y,0,1,\n", () => {
+    expect flock("in.csv") == refused(
+      `2027-03-02 (line 3): culls should be a whole number of birds, 0 or more, but has "x"`
+    )
+  })
+}
+
 test "the grower chooses the band and the smallest sample" with scenarios {
   with_records("2027-03-01,0,0,1,{ten_weights}\n", () => {
     expect flock("in.csv --within 7.5").stdout.contains(" 60.00%")
