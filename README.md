@@ -70,11 +70,13 @@ Proved, for any records once they've been read:
   outside them.
 - Each day's feed, gain, FCR and uniformity are as described above, and are unavailable just when
   the samples are too thin or, for FCR, there's no gain.
+- The summary's deaths, culls and bird-days cover every record, and its living, dead and culled birds
+  add up to those placed. Its FCR and uniformity are those of the latest usable sample, with its date.
 - Averages, estimates, uniformity and FCR are rounded to the nearest, with halves away from zero.
 - Losses can't give an FCR to a flock that never outweighed its start. Nor can they take away from
   the survivors' gain in a flock that never fell below it.
 
-Only tested: reading the options and the CSV, printing the figures, and the closing summary. The
+Only tested: reading the options and the CSV, and printing the figures. The
 printed table is compared with a model that follows each bird, on generated records.
 
 Overflow is checked at run time, and tested on the largest counts and weights.

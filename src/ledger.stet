@@ -17,7 +17,7 @@ pub data Entry {
   totals: Totals,
 }
 
-spec fn has_counts(entries: [Entry], setup: Setup, records: [Record]) -> Bool {
+pub spec fn has_counts(entries: [Entry], setup: Setup, records: [Record]) -> Bool {
   entries.size == records.size and every at, entry in entries {
     entry.record == records[at]
       and entry.count.alive == alive_after(setup.placed, records[..at + 1])
@@ -25,7 +25,7 @@ spec fn has_counts(entries: [Entry], setup: Setup, records: [Record]) -> Bool {
   }
 }
 
-spec fn has_sample(entry: Entry, setup: Setup) -> Bool {
+pub spec fn has_sample(entry: Entry, setup: Setup) -> Bool {
   weighed = entry.record.weights
   match entry.sample {
     some(summary) =>

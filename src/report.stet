@@ -1,5 +1,6 @@
 // Lays the ledger out for a terminal.
 import unicode
+import ./closing { Closing, SampledDay }
 import ./ledger { Entry, Setup }
 
 const unavailable = "n/a"
@@ -19,8 +20,8 @@ table Column | heading: Str | alignment: unicode.Align {
 }
 
 pub fn render(setup: Setup, entries: [Entry]) -> Text {
-  last = entries.last() else return "There are no daily records yet.\n"
-  [daily_table(entries), key(setup), summary(setup, entries, last)].join("\n")
+  flock = closing.summarize(entries) else return "There are no daily records yet.\n"
+  [daily_table(entries), key(setup), summary(setup, flock)].join("\n")
 }
 
 fn daily_table(entries: [Entry]) -> Text {
@@ -57,31 +58,30 @@ fn key(setup: Setup) -> Text {
     """
 }
 
-// The flock as it stands. The figures that need a weight are those of the latest usable sample.
-fn summary(setup: Setup, entries: [Entry], last: Entry) -> Text {
-  deaths = entries.sum(entry => entry.record.deaths)
-  culls = entries.sum(entry => entry.record.culls)
-  too_thin = "unavailable: no sample has {setup.min_sample} birds or more (see --min-sample)"
-  var conversion = too_thin, uniformity = too_thin
-  if entries.last_where(entry => entry.sample is not none) is some(sampled) {
-    date = sampled.record.date
-    conversion = if sampled.totals.ratio_thousandths is none {
-      "unavailable: no weight was gained through {date}"
-    } else {
-      "{cell(sampled, :conversion)} through {date}, adjusted for losses"
-    }
-
-    band = "{setup.tolerance}".without_trailing_zeros()
-    uniformity = "{cell(sampled, :uniformity)} within {band}% of the average on {date}"
-  }
-
+fn summary(setup: Setup, flock: Closing) -> Text {
   """
-    Birds            {last.count.alive} alive of {setup.placed}, with {deaths} dead and {culls} culled
-    Bird-days        {last.count.bird_days} through {last.record.date}
-    Feed conversion  {conversion}
-    Uniformity       {uniformity}
+    Birds            {flock.alive} alive of {setup.placed}, with {flock.deaths} dead and {flock.culls} culled
+    Bird-days        {flock.bird_days} through {flock.date}
+    Feed conversion  {closing_conversion(setup, flock.sampled)}
+    Uniformity       {closing_uniformity(setup, flock.sampled)}
 
     """
+}
+
+fn closing_conversion(setup: Setup, sampled: SampledDay?) -> Text {
+  day = sampled else return too_thin(setup)
+  ratio = day.ratio_thousandths else return "unavailable: no weight was gained through {day.date}"
+  "{fixed_point(ratio, 3, shown: 3)} through {day.date}, adjusted for losses"
+}
+
+fn closing_uniformity(setup: Setup, sampled: SampledDay?) -> Text {
+  day = sampled else return too_thin(setup)
+  band = "{setup.tolerance}".without_trailing_zeros()
+  "{day.uniformity}% within {band}% of the average on {day.date}"
+}
+
+fn too_thin(setup: Setup) -> Text {
+  "unavailable: no sample has {setup.min_sample} birds or more (see --min-sample)"
 }
 
 // Writes a number that's counted in units of `places` decimals, rounded to `shown` decimals.

@@ -12,10 +12,14 @@ spec fn is_in_band(weight: Weight, weights: [Weight], tolerance: Tolerance) -> B
     <= (10_000 + tolerance.units) * milligrams(weights)
 }
 
-pub spec fn is_summary(summary: Summary, weights: [Weight], tolerance: Tolerance) -> Bool {
+pub spec fn is_uniformity(share: Percent, weights: [Weight], tolerance: Tolerance) -> Bool {
   in_band = weights.count(weight => is_in_band(weight, weights, tolerance))
+  is_rounded(share.units, 10_000 * in_band, weights.size)
+}
+
+pub spec fn is_summary(summary: Summary, weights: [Weight], tolerance: Tolerance) -> Bool {
   is_rounded(summary.average.units, milligrams(weights), weights.size)
-    and is_rounded(summary.uniformity.units, 10_000 * in_band, weights.size)
+    and is_uniformity(summary.uniformity, weights, tolerance)
 }
 
 // Returns none if the sample is too thin.

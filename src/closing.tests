@@ -1,0 +1,33 @@
+import ./fixtures { date, day }
+
+// For 10 birds of 100 g, of which two make a sample.
+fn closing_of(records: [Record]) -> Closing? {
+  setup = Setup { placed: 10, start_weight: 100, min_sample: 2, tolerance: 10 }
+  summarize(ledger.build(setup, records))
+}
+
+test "the counts go through the last day, and the other figures through the last usable sample" {
+  records = [
+    day(1, deaths: 1, feed: 1, weights: [200, 200]),
+    day(2, culls: 1, feed: 2, weights: [200, 300, 400]),
+    day(3, deaths: 2, culls: 3, feed: 4, weights: [900]),
+  ]
+
+  // One bird gained 100 g and nine gained 200 g, on 3 kg of feed.
+  sampled = SampledDay { date: date(2), uniformity: 33.33, ratio_thousandths: 1579 }
+  expect closing_of(records)
+    == Closing { date: date(3), alive: 3, deaths: 3, culls: 4, bird_days: 27, sampled }
+}
+
+test "an earlier ratio doesn't stand in for a day with no gain" {
+  records = [day(1, feed: 1, weights: [200, 200]), day(2, weights: [100, 100])]
+  expect closing_of(records)?.sampled
+    == SampledDay { date: date(2), uniformity: 100, ratio_thousandths: none }
+}
+
+test "thin samples on several days don't add up to a usable one" {
+  expect closing_of([day(1, weights: [200]), day(2, weights: [300])]) is some(closing)
+    and closing.sampled is none
+}
+
+expect closing_of([]) is none
