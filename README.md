@@ -72,11 +72,13 @@ Proved, for any records once they've been read:
   the samples are too thin or, for FCR, there's no gain.
 - The summary's deaths, culls and bird-days cover every record, and its living, dead and culled birds
   add up to those placed. Its FCR and uniformity are those of the latest usable sample, with its date.
-- Averages, estimates, uniformity and FCR are rounded to the nearest, with halves away from zero.
+- A figure that's unavailable is written as that, in its cell and in the summary, and no other is.
+- Averages, estimates, uniformity and FCR are rounded to the nearest, with halves away from zero. So
+  are the digits that are written for a weight or a gain.
 - Losses can't give an FCR to a flock that never outweighed its start. Nor can they take away from
   the survivors' gain in a flock that never fell below it.
 
-Only tested: reading the options and the CSV, and printing the figures. The
+Only tested: reading the options and the CSV, and putting each figure in its place. The
 printed table is compared with a model that follows each bird, on generated records.
 
 Overflow is checked at run time, and tested on the largest counts and weights.

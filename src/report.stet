@@ -2,6 +2,7 @@
 import unicode
 import ./closing { Closing, SampledDay }
 import ./ledger { Entry, Setup }
+import ./units { is_rounded }
 
 const unavailable = "n/a"
 
@@ -31,6 +32,14 @@ fn daily_table(entries: [Entry]) -> Text {
 }
 
 fn cell(entry: Entry, column: Column) -> Text {
+  claim (result == unavailable) == match column {
+    :uniformity => entry.sample is none
+    :weight => entry.weight is none
+    :gain => entry.totals.gain_milligrams is none
+    :conversion => entry.totals.ratio_thousandths is none
+    :date | :deaths | :culls | :alive | :bird_days | :weighed | :feed => false
+  }
+
   match column {
     :date => "{entry.record.date}"
     :deaths => "{entry.record.deaths}"
@@ -69,12 +78,16 @@ fn summary(setup: Setup, flock: Closing) -> Text {
 }
 
 fn closing_conversion(setup: Setup, sampled: SampledDay?) -> Text {
+  claim result.starts_with("unavailable") == (sampled?.ratio_thousandths is none)
+
   day = sampled else return too_thin(setup)
   ratio = day.ratio_thousandths else return "unavailable: no weight was gained through {day.date}"
   "{fixed_point(ratio, 3, shown: 3)} through {day.date}, adjusted for losses"
 }
 
 fn closing_uniformity(setup: Setup, sampled: SampledDay?) -> Text {
+  claim result.starts_with("unavailable") == (sampled is none)
+
   day = sampled else return too_thin(setup)
   band = "{setup.tolerance}".without_trailing_zeros()
   "{day.uniformity}% within {band}% of the average on {day.date}"
@@ -87,11 +100,26 @@ fn too_thin(setup: Setup) -> Text {
 // Writes a number that's counted in units of `places` decimals, rounded to `shown` decimals.
 fn fixed_point(units: i128, places: Int, shown: Int) -> Text {
   require 1 <= shown <= places <= 6
+  claim any value: i128 {
+    is_rounded(value, units, pow10(places - shown))
+      and result.bytes == fixed_point_text(value, shown)
+  }
 
-  rounded = units.div_round(10.pow(places - shown), :half_up) else never
-  digits = "{rounded.abs()}".pad_start(shown + 1, '0')
-  point = digits.size - shown
-  "{if rounded < 0 { "-" } else { "" }}{digits[..point]}.{digits[point..]}"
+  divisor = 10.pow(places - shown)
+  prove divisor == pow10(places - shown) by { cases places - shown }
+  rounded = units.div_round(divisor, :half_up) else never
+  prove is_rounded(rounded, units, pow10(places - shown))
+  with_point(rounded, shown)
+}
+
+fn with_point(units: i128, places: Int) -> Text {
+  require 1 <= places <= 6
+  claim result.bytes == fixed_point_text(units, places)
+
+  scale = 10.pow(places)
+  prove scale == pow10(places) by { cases places }
+  fraction = Int(units.abs() % scale).zero_pad(places)
+  "{if units < 0 { "-" } else { "" }}{units.abs() / scale}.{fraction}"
 }
 
 expect fixed_point(40_050, 3, shown: 1) == "40.1"
