@@ -81,4 +81,5 @@ Proved, for any records once they've been read:
 Only tested: reading the options and the CSV, and putting each figure in its place. The
 printed table is compared with a model that follows each bird, on generated records.
 
-Overflow is checked at run time, and tested on the largest counts and weights.
+It's also proved that no file and no options can make the reading, the sums or the layout overflow or
+panic, short of running out of memory.

@@ -3,6 +3,9 @@ import time { Date }
 import ./records { Record }
 import ./units { Birds }
 
+// More days than there are from year 0 to 9999. No two records can have the same date.
+pub const max_days = 10_000 * 366
+
 // The flock at the end of a day.
 pub data Count { alive: Birds, bird_days: i128 }
 
@@ -76,7 +79,7 @@ pub spec fn is_first_impossible(placed: Int, records: [Record], rejected: Reject
 pub fn count(placed: Birds, records: [Record]) -> List<Count> {
   claim succeeds == every at in 0..records.size { is_possible(placed, records, at) }
   claim if fails Rejected(rejected) { is_first_impossible(placed, records, rejected) }
-  claim if succeeds { result.size == records.size }
+  claim if succeeds { result.size == records.size <= max_days }
   claim if succeeds {
     every at, day in result {
       day.alive == alive_after(placed, records[..at + 1])
@@ -94,6 +97,8 @@ pub fn count(placed: Birds, records: [Record]) -> List<Count> {
 
   var counts = List<Count>(), alive: Birds = placed, bird_days: i128 = 0
   for at, record in records {
+    invariant at == 0 or records[at - 1].date.day_number() == records[0].date.day_number() + at - 1
+
     if at > 0 and time.days_between(records[at - 1].date, record.date) != 1 {
       fail Rejected { date: record.date, reason: :not_next_day(records[at - 1].date) }
     }

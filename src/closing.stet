@@ -10,8 +10,8 @@ import ./units { Birds, Percent }
 pub data Closing {
   date: Date,
   alive: Birds,
-  deaths: Int,
-  culls: Int,
+  deaths: i128,
+  culls: i128,
   bird_days: i128,
   sampled: SampledDay?,  // None if every sample is too thin.
 }
@@ -51,8 +51,8 @@ pub fn summarize(entries: [Entry]) -> Closing? {
   Closing {
     date: last.record.date,
     alive: last.count.alive,
-    deaths: entries.sum(entry => entry.record.deaths),
-    culls: entries.sum(entry => entry.record.culls),
+    deaths: entries.sum(entry => i128(entry.record.deaths)),
+    culls: entries.sum(entry => i128(entry.record.culls)),
     bird_days: last.count.bird_days,
     sampled: latest_sampled(entries),
   }

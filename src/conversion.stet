@@ -1,7 +1,9 @@
 // Feed conversion, with credit for what the lost birds gained.
-import ./census { Count, alive_after }
+import ./census { Count, alive_after, max_days }
 import ./records { Record }
 import ./units { Birds, Weight, is_rounded }
+
+const max_units = Int.max_value()  // The most that a weight or a day's feed can hold.
 
 // Running totals at the end of a day. They're wide enough for any counts and weights.
 pub data Totals {
@@ -54,8 +56,9 @@ pub fn running_totals(
   counts: [Count],
   weights: [Weight],
 ) -> List<Totals> {
-  proved require counts.size == records.size
+  proved require counts.size == records.size <= max_days
   proved require every at, count in counts { count.alive == alive_after(placed, records[..at + 1]) }
+  claim never panics
   claim result.size == records.size
   claim every at, totals in result { are_totals(totals, placed, start, records, weights, at) }
 
@@ -63,13 +66,20 @@ pub fn running_totals(
   for at, record in records {
     invariant days.size == at and feed_grams == records[..at].sum(day => day.feed.units)
     invariant at > weights.size or lost_milligrams == lost_weight(records, weights, at)
+    invariant 0 <= feed_grams <= at * max_units
+    invariant 0 <= lost_milligrams <= (placed - alive_after(placed, records[..at])) * max_units
 
+    prove counts[at].alive == alive_after(placed, records[..at]) - record.deaths - record.culls
+    prove at < max_days
     feed_grams += record.feed.units
+    prove 0 <= feed_grams <= max_days * max_units
     weight = weights.get(at) else {
       days.push(Totals { feed_grams, gain_milligrams: none, ratio_thousandths: none })
       continue
     }
 
+    spec lost = record.deaths + record.culls
+    prove 0 <= lost * weight.units <= lost * max_units
     lost_milligrams += (i128(record.deaths) + record.culls) * weight.units
     gain = i128(counts[at].alive) * weight.units + lost_milligrams - i128(placed) * start.units
     days.push(Totals {
@@ -83,6 +93,7 @@ pub fn running_totals(
 }
 
 fn ratio(feed_grams: i128, gain_milligrams: i128) -> i128? {
+  proved require 0 <= feed_grams <= max_days * max_units
   claim is_ratio(result, feed_grams, gain_milligrams)
 
   if gain_milligrams <= 0 { return none }

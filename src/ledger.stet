@@ -44,6 +44,7 @@ spec fn has_totals(entries: [Entry], setup: Setup, records: [Record], weights: [
 
 // Returns an entry for each record.
 pub fn build(setup: Setup, records: [Record]) -> List<Entry> {
+  claim never panics
   claim succeeds == every at in 0..records.size { is_possible(setup.placed, records, at) }
   claim if fails Rejected(rejected) { is_first_impossible(setup.placed, records, rejected) }
   claim if succeeds { has_counts(result, setup, records) }

@@ -23,6 +23,8 @@ Options is cli.Cli {
 type Placed = Int where it >= 1, "must be at least 1"
 
 fn ledger_text(options: Options, input: [u8]) -> Text {
+  claim never panics
+
   text = input.utf8() else fail NotText {}
   setup = ledger.Setup {
     placed: options.birds,

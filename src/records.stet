@@ -43,6 +43,7 @@ Unreadable is Shown {
 
 // `positions` says where each column is in a row, in the order of `Column.all`.
 type Header { width: Int, positions: List<Int> }
+  claim @positions.size == Column.all.size and every at in @positions { 0 <= at < @width }
 
 pub fn parse(text: Str) -> List<Record> {
   strict = csv.repair(text, ',', csv.Leniency { trim_around_quotes: true })

@@ -118,8 +118,8 @@ fn with_point(units: i128, places: Int) -> Text {
 
   scale = 10.pow(places)
   prove scale == pow10(places) by { cases places }
-  fraction = Int(units.abs() % scale).zero_pad(places)
-  "{if units < 0 { "-" } else { "" }}{units.abs() / scale}.{fraction}"
+  fraction = Int(units % scale).abs().zero_pad(places)
+  "{if units < 0 { "-" } else { "" }}{(units / scale).abs()}.{fraction}"
 }
 
 expect fixed_point(40_050, 3, shown: 1) == "40.1"
