@@ -75,8 +75,8 @@ Proved, for any records once they've been read:
 - A figure that's unavailable is written as that, in its cell and in the summary, and no other is.
 - Averages, estimates, uniformity and FCR are rounded to the nearest, with halves away from zero. So
   are the digits that are written for a weight or a gain.
-- Losses can't give an FCR to a flock that never outweighed its start. Nor can they take away from
-  the survivors' gain in a flock that never fell below it.
+- If no bird in a usable sample outweighed the start, no day has an FCR, whatever was lost. And if no
+  day's weight is below the start, losses never take away from the survivors' gain.
 
 Only tested: reading the options and the CSV, and putting each figure in its place. The
 printed table is compared with a model that follows each bird, on generated records.

@@ -38,9 +38,18 @@ pub fn estimate(start: Weight, averages: [Weight?]) -> List<Weight> {
   claim result.size <= averages.size
   claim are_estimates(result, start, averages)
 
+  // Estimating invents no growth.
+  spec never_above = every average in averages { (average else start) <= start }
+  claim if never_above {
+    every weight in result { weight <= start }
+  }
+
   var weights = List<Weight>(), from = start
   for at, average in averages {
     invariant (weights.size, from) == latest(start, averages, at)
+    invariant if never_above {
+      from <= start and every weight in weights { weight <= start }
+    }
 
     to = average else continue
     steps = at + 1 - weights.size

@@ -42,6 +42,13 @@ spec fn has_totals(entries: [Entry], setup: Setup, records: [Record], weights: [
     }
 }
 
+spec fn never_grew(setup: Setup, records: [Record]) -> Bool {
+  every record in records {
+    record.weights.size < setup.min_sample
+      or record.weights.all(weight => weight <= setup.start_weight)
+  }
+}
+
 // Returns an entry for each record.
 pub fn build(setup: Setup, records: [Record]) -> List<Entry> {
   claim never panics
@@ -54,6 +61,11 @@ pub fn build(setup: Setup, records: [Record]) -> List<Entry> {
 
   claim if succeeds {
     any weights: List<Weight> { has_totals(result, setup, records, weights) }
+  }
+
+  // If no bird in a usable sample outweighed the start, no day has a ratio, whatever was lost.
+  claim if succeeds and never_grew(setup, records) {
+    every entry in result { entry.totals.ratio_thousandths is none }
   }
 
   counts = census.count(setup.placed, records)
@@ -72,5 +84,18 @@ pub fn build(setup: Setup, records: [Record]) -> List<Entry> {
 
   // These are the weights that the last claim says exist.
   prove has_totals(entries, setup, records, weights)
+  prove if never_grew(setup, records) { totals.all(day => day.ratio_thousandths is none) } by {
+    spec start = setup.start_weight
+    prove every at in 0..records.size { (averages[at] else start) <= start } by {
+      if samples[at] is some(summary) {
+        sample.bound_average(summary, records[at].weights, setup.tolerance, start)
+      }
+    }
+
+    prove every at in 0..records.size { totals[at].ratio_thousandths is none } by {
+      conversion.no_ratio_without_growth(totals[at], setup.placed, start, records, weights, at)
+    }
+  }
+
   entries
 }

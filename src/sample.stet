@@ -44,3 +44,18 @@ pub fn summarize(weights: [Weight], min_size: SampleSize, tolerance: Tolerance) 
     ),
   }
 }
+
+// Rounding never lifts an average above a weight that none of its birds exceeds.
+pub proof fn bound_average(summary: Summary, weights: [Weight], tolerance: Tolerance, top: Weight) {
+  require is_summary(summary, weights, tolerance) and every weight in weights { weight <= top }
+  claim summary.average <= top
+
+  bound_milligrams(weights, top)
+}
+
+proof fn bound_milligrams(weights: [Weight], top: Weight) {
+  require every weight in weights { weight <= top }
+  claim milligrams(weights) <= weights.size * top.units
+
+  if weights.size > 0 { bound_milligrams(weights[..weights.size - 1], top) }
+}
