@@ -1,6 +1,5 @@
 // These tests run the real main on a simulated machine.
 import server/scenarios { CommandResult, run_command }
-import ./fixtures { date }
 import ./model
 
 const header = "date,deaths,culls,feed_kg,weights_g\n"
@@ -117,35 +116,19 @@ test "a flock may have no records yet" with scenarios {
   })
 }
 
-type SmallFlock = Int where 1 <= it <= 60
-type WholePercent = Int where 0 <= it <= 100
-
-test "the printed ledger matches a model that follows each bird" (
-  placed: SmallFlock,
-  percent: WholePercent,
-  days: List<model.Day>,
-) with scenarios {
-  var rows = ""
-  for at, day in days {
-    weights = day.weights.map(weight => "{weight}").join(" ")
-    rows.add(
-      "{date(at + 1)},{day.deaths},{day.culls},0.{Int(day.feed_grams).zero_pad(3)},{weights}\n"
-    )
-  }
-
-  with_records(rows, () => {
-    printed = run_command("in.csv --birds {placed} --within {percent} {model.options}")
-    match model.outcome(placed, percent, days) {
-      :rejected(day) => {
-        expect printed.exit_code == 1 and printed.stdout == ""
-        expect printed.stderr.starts_with("flock: {date(day)}: ")
-      }
-      :ledger(expected) => {
-        expect printed.exit_code == 0
-        for at, cells in expected {
-          expect printed.stdout.lines()[at + 1].words().list().join(" ")
-            == "{date(at + 1)} {cells.join(" ")}"
-        }
+test "all that's printed matches a model that follows each bird" (drawn: model.Flock)
+    with scenarios {
+  with_records(drawn.csv_rows(), () => {
+    printed = run_command("in.csv {drawn.options()}")
+    match drawn.outcome() {
+      :empty => expect printed == CommandResult { stdout: "There are no daily records yet.\n" }
+      :rejected(message) => expect printed == refused(message)
+      :ledger(rows, summary) => {
+        expect printed.exit_code == 0 and printed.stderr == ""
+        [table, key, closing] = printed.stdout.split_text("\n\n").list() else panic("three parts")
+        expect table.lines()[1..].map(line => line.words().list().join(" ")) == rows
+        expect key.contains("uniformity needs {drawn.min_sample()} birds")
+        expect closing == summary.join("\n") + "\n"
       }
     }
   })

@@ -1,94 +1,194 @@
-// A slow model of the ledger that follows each bird, and calls none of the program's code.
+// A slow model of the command that follows each bird, and calls none of the program's code.
+import ./fixtures { date }
 
+type SmallFlock = Int where 1 <= it <= 60
 type Few = Int where 0 <= it <= 3
-type WholeGrams = Int where 30 <= it <= 70  // Near the start, so that gains can be of either sign.
-pub data Day { deaths: Few, culls: Few, feed_grams: u8, weights: List<WholeGrams> }
+type Positive = Int where it >= 1
+type Whole = Int where 0 <= it <= 100
+type Thousandths = Int where 0 <= it <= 999
+type Offset = Int where -10 <= it <= 30
+type Smallest = Int where 2 <= it <= 12
+type DayNumber = Int where 1 <= it <= 40
 
-pub type Outcome = ledger(rows: List<List<Text>>) | rejected(day: Int)
+// Weights near the start give gains of either sign, halves to round, and birds on the band's edge.
+type Reading = grams_over(Offset) | milligrams_over(Offset) | band_edge(Bool) | milligrams(Positive)
+type Meal = grams(u8) | kilograms(u16, Thousandths) | any_grams(Positive)
+type Band = percent(Whole) | hundredths(Whole, Whole) | unstated
 
-const start_milligrams = 40_000
-const min_sample = 3
-pub const options = "--weight 40 --min-sample 3"
+data Day { deaths: Few, culls: Few, feed: Meal, weights: List<Reading> }
 
-// Returns the cells of each day's line, apart from the date. Days count from 1.
-pub fn outcome(placed: Int, percent: Int, days: [Day]) -> Outcome {
-  var lost_on = List<Int?>(), rows = List<List<Text>>()
-  for _ in 0..placed { lost_on.push(none) }
-  for at, day in days {
+pub data Flock {
+  placed: SmallFlock,
+  start: (u16, Thousandths),  // Grams and milligrams.
+  band: Band,
+  smallest: Smallest?,
+  first_day: u16,
+  misdated: (DayNumber, Offset)?,  // That day's date is out by so many days.
+  days: List<Day>,                 // These count from 1.
+}
+
+// `ledger` has the lines below the heading, apart from the key. The table's have single spaces.
+pub type Outcome = ledger(rows: List<Text>, summary: List<Text>) | rejected(message: Text) | empty
+
+pub fn Flock.options(self) -> Text {
+  var options = "--birds {@placed} --weight {short(decimal(@start_milligrams(), 1000, 3))}"
+  if @band is not :unstated { options.add(" --within {@percent_text()}") }
+  if @smallest is some(birds) { options.add(" --min-sample {birds}") }
+  options
+}
+
+pub fn Flock.csv_rows(self) -> Text {
+  var rows = ""
+  for at, day in @days {
+    feed = short(decimal(grams(day.feed), 1000, 3))
+    weights = @weighed(at + 1).map(weight => short(decimal(weight, 1000, 3))).join(" ")
+    rows.add("{date(@day_number(at + 1))},{day.deaths},{day.culls},{feed},{weights}\n")
+  }
+
+  rows
+}
+
+pub fn Flock.outcome(self) -> Outcome {
+  if @days.is_empty() { return :empty }
+  var lost_on = List<Int?>(), rows = List<Text>(), dead = 0, culled = 0, alive = 0, bird_days = 0
+  var conversion = "unavailable: no sample has {@min_sample()} birds or more (see --min-sample)"
+  var evenness = conversion
+  for _ in 0..@placed { lost_on.push(none) }
+  for at, day in @days {
     today = at + 1
-    for _ in 0..day.deaths + day.culls {
-      bird = lost_on.find_where(lost => lost is none) else return :rejected(today)
-      lost_on[bird] = today
+    dated = date(@day_number(today))
+    if today > 1 and @day_number(today) != @day_number(today - 1) + 1 {
+      return :rejected(
+        "{dated}: this record follows {date(@day_number(today - 1))}, "
+          + "but there must be one for each day, in order"
+      )
     }
 
-    feed = days[..today].sum(each_day => Int(each_day.feed_grams))
-    var weight = "n/a", gain = "n/a", ratio = "n/a"
-    if milligrams(days, today) is some(estimate) {
-      weight = (if day.weights.size < min_sample { "~" } else { "" }) + decimal(estimate, 1000, 1)
+    at_dawn = lost_on.count(lost => lost is none)
+    for turn in 0..day.deaths + day.culls {
+      bird = lost_on.find_where(lost => lost is none) else return :rejected(
+        "{dated}: {day.deaths} dead and {day.culls} culled is more than the {at_dawn} alive that day"
+      )
+      lost_on[bird] = today
+      if turn < day.deaths { dead += 1 } else { culled += 1 }
+    }
+
+    alive = lost_on.count(lost => lost is none)
+    bird_days = lost_on.sum(lost => lost else today)
+    feed = @days[..today].sum(each_day => grams(each_day.feed))
+    is_sampled = @measured(today) is not none
+    var weight = "n/a", gain = "n/a", ratio = "n/a", share = "n/a"
+    if @milligrams(today) is some(estimate) {
+      weight = (if is_sampled { "" } else { "~" }) + decimal(estimate, 1000, 1)
       gained = lost_on.sum(lost => {
-        (milligrams(days, lost else today) else panic("it's no later than today"))
-          - start_milligrams
+        (@milligrams(lost else today) else panic("it's no later than today")) - @start_milligrams()
       })
 
       gain = decimal(gained, 1_000_000, 3)
       if gained > 0 { ratio = decimal(feed * 1000, gained, 3) }
     }
 
-    rows.push([
-      "{day.deaths}",
-      "{day.culls}",
-      "{lost_on.count(lost => lost is none)}",
-      "{lost_on.sum(lost => lost else today)}",
-      "{day.weights.size}",
-      uniformity(day.weights, percent),
-      weight,
-      decimal(feed, 1000, 3),
-      gain,
-      ratio,
-    ])
+    // Each usable sample replaces what the summary had from the one before.
+    if is_sampled {
+      share = @uniformity(today)
+      evenness = "{share} within {@percent_text()}% of the average on {dated}"
+      conversion = if ratio == "n/a" {
+        "unavailable: no weight was gained through {dated}"
+      } else {
+        "{ratio} through {dated}, adjusted for losses"
+      }
+    }
+
+    counts = "{day.deaths} {day.culls} {alive} {bird_days} {day.weights.size}"
+    rows.push("{dated} {counts} {share} {weight} {decimal(feed, 1000, 3)} {gain} {ratio}")
   }
 
-  :ledger(rows)
+  :ledger(rows, [
+    "Birds            {alive} alive of {@placed}, with {dead} dead and {culled} culled",
+    "Bird-days        {bird_days} through {date(@day_number(@days.size))}",
+    "Feed conversion  {conversion}",
+    "Uniformity       {evenness}",
+  ])
 }
 
-fn measured(days: [Day], day: Int) -> Int? {
-  if day == 0 { return start_milligrams }
-  weights = days[day - 1].weights
-  if weights.size < min_sample { none } else { nearest(weights.sum() * 1000, weights.size) }
+pub fn Flock.min_sample(self) -> Int { @smallest else 10 }
+fn Flock.start_milligrams(self) -> i128 { max(i128(@start.0) * 1000 + @start.1, 1) }
+fn Flock.percent_text(self) -> Text { short(decimal(@hundredths(), 100, 2)) }
+
+fn Flock.hundredths(self) -> i128 {
+  match @band {
+    :percent(whole) => whole * 100
+    :hundredths(whole, part) => min(whole * 100 + part, 10_000)
+    :unstated => 1000
+  }
 }
 
-fn milligrams(days: [Day], day: Int) -> Int? {
-  if measured(days, day) is some(average) { return average }
+fn Flock.day_number(self, day: Int) -> Int {
+  slip = if @misdated is some((wrong, days)) and wrong == day { days } else { 0 }
+  Int(@first_day) + day + slip
+}
+
+fn grams(meal: Meal) -> i128 {
+  match meal {
+    :grams(few) => few
+    :kilograms(whole, part) => i128(whole) * 1000 + part
+    :any_grams(amount) => amount
+  }
+}
+
+// The milligrams of each bird that was weighed that day.
+fn Flock.weighed(self, day: Int) -> List<i128> {
+  start = @start_milligrams()
+  reach = start * @hundredths() / 10_000
+  @days[day - 1].weights.map(reading => max(1, match reading {
+    :grams_over(offset) => start + offset * 1000
+    :milligrams_over(offset) => start + offset
+    :band_edge(is_upper) => if is_upper { start + reach } else { start - reach }
+    :milligrams(weight) => i128(weight)
+  }))
+}
+
+fn Flock.measured(self, day: Int) -> i128? {
+  if day == 0 { return @start_milligrams() }
+  weights = @weighed(day)
+  if weights.size < @min_sample() { none } else { nearest(weights.sum(), weights.size) }
+}
+
+fn Flock.milligrams(self, day: Int) -> i128? {
+  if @measured(day) is some(average) { return average }
   var before = day, after = day
-  while measured(days, before) is none { before -= 1 }
-  while measured(days, after) is none {
-    if after == days.size { return none }
+  while @measured(before) is none { before -= 1 }
+  while @measured(after) is none {
+    if after == @days.size { return none }
     after += 1
   }
 
-  from = try measured(days, before)
-  to = try measured(days, after)
+  from = try @measured(before)
+  to = try @measured(after)
   nearest(from * (after - before) + (to - from) * (day - before), after - before)
 }
 
-fn uniformity(weights: [WholeGrams], percent: Int) -> Text {
-  if weights.size < min_sample { return "n/a" }
+fn Flock.uniformity(self, day: Int) -> Text {
+  weights = @weighed(day)
   total = weights.sum()
   outside = weights.count(weight => {
-    scaled = 100 * weight * weights.size
-    scaled < (100 - percent) * total or scaled > (100 + percent) * total
+    scaled = 10_000 * weight * weights.size
+    scaled < (10_000 - @hundredths()) * total or scaled > (10_000 + @hundredths()) * total
   })
 
   decimal(100 * (weights.size - outside), weights.size, 2) + "%"
 }
 
-fn nearest(numerator: Int, denominator: Int) -> Int {
+fn nearest(numerator: i128, denominator: i128) -> i128 {
   (2 * numerator + denominator) / (2 * denominator)
 }
 
-fn decimal(numerator: Int, denominator: Int, places: Int) -> Text {
+fn decimal(numerator: i128, denominator: i128, places: Int) -> Text {
   scale = 10.pow(places)
   units = nearest(numerator.abs() * scale, denominator)
   sign = if numerator < 0 and units > 0 { "-" } else { "" }
-  "{sign}{units / scale}.{(units % scale).zero_pad(places)}"
+  "{sign}{units / scale}.{Int(units % scale).zero_pad(places)}"
 }
+
+// As a person would write it.
+fn short(number: Str) -> Text { number.without_trailing_zeros() }
