@@ -3,6 +3,8 @@ import server/scenarios { CommandResult, run_command }
 import ./model
 
 const header = "date,deaths,culls,feed_kg,weights_g\n"
+const broilers: [u8] = embed "../examples/broilers.csv"
+const readme: [u8] = embed "../README.md"
 const ten_weights = "53 55 60 60 60 60 60 60 65 67"
 
 fn with_records(rows: Str, scene: fn()) {
@@ -90,6 +92,24 @@ test "an option that's out of range is refused" with scenarios {
     outcome = flock("in.csv {option}")
     expect outcome.exit_code == 2 and outcome.stdout == ""
     expect outcome.stderr.contains("{option.cut(' ').0}: must be")
+  })
+}
+
+test "an option with too many decimals is refused, and not rounded" with scenarios {
+  option = each("--birds 1.5", "--weight 40.0004", "--within 7.125", "--min-sample 2.5")
+  with_records("", () => {
+    outcome = flock("in.csv {option}")
+    expect outcome.exit_code == 2 and outcome.stdout == ""
+    expect outcome.stderr.contains(option.cut(' ').0)
+  })
+}
+
+test "the README's example prints what it says" with scenarios {
+  with_records("", () => {
+    printed = run_command("- --birds 500 --weight 42", broilers)
+    expect printed.exit_code == 0 and printed.stdout.lines().size == 18
+    indented = printed.stdout.lines().map(line => if line == "" { "" } else { "    {line}" })
+    expect readme.contains(indented.join("\n"))
   })
 }
 

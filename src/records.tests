@@ -133,7 +133,7 @@ test "nothing is assumed for a blank or impossible number" {
   feed = each("", "-0.001", "1.0005", "1 kg", "1e30")
   expect parse(header + "2027-03-01,0,0,{feed},") fails Unreadable.bad_cell(2, _, :feed_kg, _)
 
-  weight = each("0", "-40", "40;41", "nan")
+  weight = each("0", "-40", "40;41", "nan", "40.0004")
   expect parse(header + "2027-03-01,0,0,1,40 {weight}") fails Unreadable.bad_cell(
     2,
     _,
