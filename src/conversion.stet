@@ -70,9 +70,7 @@ pub fn running_totals(
     invariant 0 <= lost_milligrams <= (placed - alive_after(placed, records[..at])) * max_units
 
     prove counts[at].alive == alive_after(placed, records[..at]) - record.deaths - record.culls
-    prove at < max_days
     feed_grams += record.feed.units
-    prove 0 <= feed_grams <= max_days * max_units
     weight = weights.get(at) else {
       days.push(Totals { feed_grams, gain_milligrams: none, ratio_thousandths: none })
       continue

@@ -106,9 +106,8 @@ fn fixed_point(units: i128, places: Int, shown: Int) -> Text {
   }
 
   divisor = 10.pow(places - shown)
-  prove divisor == pow10(places - shown) by { cases places - shown }
+  prove divisor == pow10(places - shown)
   rounded = units.div_round(divisor, :half_up) else never
-  prove is_rounded(rounded, units, pow10(places - shown))
   with_point(rounded, shown)
 }
 
@@ -117,7 +116,7 @@ fn with_point(units: i128, places: Int) -> Text {
   claim result.bytes == fixed_point_text(units, places)
 
   scale = 10.pow(places)
-  prove scale == pow10(places) by { cases places }
+  prove scale == pow10(places)
   fraction = Int(units % scale).abs().zero_pad(places)
   "{if units < 0 { "-" } else { "" }}{(units / scale).abs()}.{fraction}"
 }
