@@ -6,6 +6,8 @@
 - **Does a rejected record stop the ledger?** It's taken to, since every later figure depends on it.
 - **Should weights be projected past the latest sample?** The spec only speaks of estimating between
   samples, so they aren't, and those days' feed conversion is unavailable.
+- **Is a tiny gain "no gain"?** Any gain above 0 is divided by, even one that only comes from rounding
+  weights to the milligram. So under half a gram for the flock, a gain of 0.000 kg has an FCR beside it.
 
 ## Rules that must always hold
 1. I can't lose more birds in a day than I had that day. A record that says so is rejected with its
@@ -19,7 +21,8 @@
 7. I'm never shown a figure that rests on too thin a sample, or on no gain. It's shown as unavailable.
 
 ## Other rules that a user would notice
-- Feed and weights take up to 3 decimals, and the percentage up to 2. More are refused, not rounded.
+- Feed and weights take up to 3 decimals, and the percentage up to 2. More are refused, not rounded,
+  unless they're zeros.
 - Average and estimated weights are rounded to the milligram before the gain is worked out. Whether a
   bird is uniform goes by the exact average.
 - Printed figures are rounded to the nearest, with halves away from zero. A gain may be negative.

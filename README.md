@@ -62,24 +62,33 @@ date, and no ledger is printed.
 
 ## What's proved and what's tested
 Proved, for any records once they've been read:
-- They're rejected exactly when one loses more birds than were alive or isn't for the next day, and
-  the rejection has the first such record's date, a reason that's true of it, and the right numbers.
+- They're rejected exactly when one loses more birds than were alive or isn't for the next day. The
+  rejection has the first such record's date, a reason that's true of it, and the right numbers.
 - Each day's living birds are those placed less those lost, and bird-days add up the birds that
   began each day.
 - Each weight is the nearest milligram to the line between the measurements around it, and is never
   outside them.
-- Each day's feed, gain, FCR and uniformity are as described above, and are unavailable just when
-  the samples are too thin or, for FCR, there's no gain.
+- Each day's feed, gain, FCR and uniformity are as described above. A figure is unavailable just when
+  the samples are too thin or, for FCR, there's no gain, and just then is it written as unavailable.
 - The summary's deaths, culls and bird-days cover every record, and its living, dead and culled birds
-  add up to those placed. Its FCR and uniformity are those of the latest usable sample, with its date.
-- A figure that's unavailable is written as that, in its cell and in the summary, and no other is.
-- Averages, estimates, uniformity and FCR are rounded to the nearest, with halves away from zero. So
-  are the digits that are written for a weight or a gain.
+  add up to those placed. Its FCR and uniformity are those of the latest usable sample's day.
+- Averages, estimates, uniformity and FCR are rounded to the nearest, with halves away from zero.
 - If no bird in a usable sample outweighed the start, no day has an FCR, whatever was lost. And if no
   day's weight is below the start, losses never take away from the survivors' gain.
 
-Only tested: reading the options and the CSV, and putting each figure in its place. The
-printed table is compared with a model that follows each bird, on generated records.
+Also proved:
+- The function that writes weights, feed, gain and FCR rounds in that same way, and writes the right
+  digits for the number that it's given.
+- No file, with any options that are accepted, can make reading the records, working out the figures
+  or laying them out overflow or panic. That doesn't cover running out of memory: the whole ledger is
+  held there.
 
-It's also proved that no file and no options can make the reading, the sums or the layout overflow or
-panic, short of running out of memory.
+The proofs stop at the figures. Gain is exact for weights that are already rounded to the milligram,
+and not for the unrounded averages. These are only tested:
+- **Reading the options and the CSV rightly.** Generated records are read back from untidy layouts,
+  and damaged files are tried.
+- **Putting each figure in its place,** with the right decimals and words. The table, the summary and
+  a rejection's message are compared with a model that follows each bird, on generated options and
+  records for up to 60 birds. The example above is a test too.
+- **Files, pipes and exit codes.** Scripts also run the built program on a century of records, and on
+  the largest counts and weights.
