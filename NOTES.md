@@ -7,7 +7,7 @@
 - **Should weights be projected past the latest sample?** The spec only speaks of estimating between
   samples, so they aren't, and those days' feed conversion is unavailable.
 - **Is a tiny gain "no gain"?** Any gain above 0 is divided by, even one that only comes from rounding
-  weights to the milligram. So under half a gram for the flock, a gain of 0.000 kg has an FCR beside it.
+  weights to the milligram. So a flock that gained under half a gram shows 0.000 kg, with an FCR.
 
 ## Rules that must always hold
 1. I can't lose more birds in a day than I had that day. A record that says so is rejected with its
@@ -34,7 +34,8 @@
   ignored. The file has to be UTF-8.
 - A blank row is one whose cells are all empty or spaces, however many it has, even above the header.
 - One of the five columns is refused if it's there twice. Other columns may share a heading.
-- A stray or unclosed quote is refused in any column, since it could hide the rows after it.
+- A stray or unclosed quote is refused in any column, since it could hide the rows after it. So is a
+  quoted cell that spans lines and has a date and a row's worth of commas, as two ditto marks (") make.
 - Only the first fault is reported, and a cell that can't be read comes before an impossible record.
   A record with both a wrong date and too many losses is rejected for its date.
 - A file with a header and no records isn't an error.

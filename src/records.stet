@@ -25,6 +25,7 @@ pub table Column | expected: Str {
 pub type Unreadable =
   | missing_column(Column)
   | repeated_column(Column)
+  | quoted_record(line: Int)
   | bad_cell(line: Int, date: Date?, column: Column, found: Text)
 
 Unreadable is Shown {
@@ -33,6 +34,8 @@ Unreadable is Shown {
       :missing_column(column) => "the header has no {column.name} column, and needs "
         + Column.all.map(needed => needed.name).join(",")
       :repeated_column(column) => "the header has more than one {column.name} column"
+      :quoted_record(line) => "line {line}: a quote runs on into the next record. "
+        + "If it's a ditto or inch mark, remove it"
       :bad_cell(line, date, column, found) => {
         place = if date is some(known) { "{known} (line {line})" } else { "line {line}" }
         "{place}: {column.name} should be {column.expected}, but has \"{found}\""
@@ -59,6 +62,10 @@ pub fn parse(text: Str) -> List<Record> {
       fail csv.ParseError { line: reader.line, kind: :wrong_cell_count }
     }
 
+    if reader.row.any(text_in_cell => holds_record(text_in_cell, header.width)) {
+      fail Unreadable.quoted_record(reader.line)
+    }
+
     records.push(parse_row(header, reader))
   }
 
@@ -73,6 +80,15 @@ fn next_filled_row(edit reader: csv.Reader) -> Bool {
   }
 
   false
+}
+
+// Lone quotes on two rows, such as ditto marks, are valid CSV for one cell that holds all that's
+// between them. That would silently drop a day.
+fn holds_record(text_in_cell: Str, width: Int) -> Bool {
+  text_in_cell.has('\n')
+    and text_in_cell.count(",") + 1 >= width
+    and text_in_cell.split_in(ascii_set(",\n"))
+      .any(part => Date.parse(unicode.trim(part)) is not none)
 }
 
 fn parse_header(row: [Text]) -> Header {

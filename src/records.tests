@@ -77,6 +77,25 @@ test "a quote that isn't closed can't hide the records after it" {
   ) fails csv.ParseError { line: 2, .. }
 }
 
+test "ditto marks on two rows can't hide a record, wherever the notes are" {
+  at = each(0..=5)
+  ditto = each(`"`, ` "`)
+  with_note = [(header.trim(), "notes"), ("2027-03-01,0,0,1,", ditto), ("2027-03-02,5,0,1,", ditto)]
+  rows = with_note.map(((row, note)) => {
+    var cells = row.split(',').map(part => Text(part))
+    cells.insert(at, note)
+    cells.join(",")
+  })
+
+  expect refusal(rows.join(each("\n", "\r\n")))
+    == "line 2: a quote runs on into the next record. If it's a ditto or inch mark, remove it"
+}
+
+test "a note may span lines, and have commas or a date" {
+  note = each("vet due\n2027-03-09", "a,b,c\nd,e,f", "a,b,c,d,e,2027-03-09")
+  expect parse("notes,{header}\"{note}\",2027-03-01,0,0,0,\n") == [day(1)]
+}
+
 test "a spreadsheet's export is read, whatever the order of its columns" {
   text = "\u{feff}Culls, Date ,notes,weights_g,feed_kg,deaths\r\n"
     + "2,2027-03-01,\"hot, humid\",41.5  43, 12.25 ,1\r\n\r\n,,,,,\r\n"
