@@ -91,6 +91,26 @@ test "ditto marks on two rows can't hide a record, wherever the notes are" {
     == "line 2: a quote runs on into the next record. If it's a ditto or inch mark, remove it"
 }
 
+test "a quote in the header can't hide the first day" {
+  text = """
+    date,deaths,culls,feed_kg,weights_g,"notes
+    2027-03-01,50,0,1,,feeders raised 2"
+    2027-03-02,0,0,1,,
+    """
+  expect parse(text) fails Unreadable.quoted_record(1)
+}
+
+test "ditto marks can't hide a last day that has a slip of its own" {
+  // It's a cell short, or its date is mistyped or missing.
+  last = each("2027-03-02,50,0,1", "2027-3-2,50,0,1,", ",50,0,1,")
+  text = """
+    date,deaths,culls,feed_kg,weights_g,notes
+    2027-03-01,0,0,1,,"
+    {last},"
+    """
+  expect parse(text) fails Unreadable.quoted_record(2)
+}
+
 test "a note may span lines, and have commas or a date" {
   note = each("vet due\n2027-03-09", "a,b,c\nd,e,f", "a,b,c,d,e,2027-03-09")
   expect parse("notes,{header}\"{note}\",2027-03-01,0,0,0,\n") == [day(1)]
