@@ -111,6 +111,38 @@ test "ditto marks can't hide a last day that has a slip of its own" {
   expect parse(text) fails Unreadable.quoted_record(2)
 }
 
+// Writes a line as a careless person might: one cell may be left out, blank or mistyped, and a note
+// may begin or end with a quote.
+fn careless_line(needed: [Text], order: [Int], edit rng: random.Rng) -> Text {
+  notes = ["", "hot", `"`, ` "`, `"hot`, `raised 2"`]
+  var cells = order.map(at => Text(needed.get(at) else notes[rng.below(notes.size)]))
+  at = rng.below(cells.size)
+  match rng.below(6) {
+    0 => _ = cells.remove(at)
+    1 => cells[at] = ""
+    2 => cells[at].add("x")
+    else => {}
+  }
+
+  cells.join(",") + ["\n", "\r\n"][rng.below(2)]
+}
+
+test "careless records are refused, or else every day is read" (seed: u64) {
+  var rng = random.new(seed)
+  for _ in 0..200 {  // Few of these files are valid CSV.
+    var order = List.filled_by(Column.all.size + 1 + rng.below(3), at => at)
+    rng.shuffle(edit order)
+    dates = List.filled_by(1 + rng.below(3), at => day(at + 1).date)
+    var text = careless_line(Column.all.map(column => Text(column.name)), order, edit rng)
+    for date in dates {
+      text.add(careless_line(["{date}", "5", "0", "1.5", ""], order, edit rng))
+    }
+
+    records = parse(text) catch _ { continue }
+    expect records.map(record => record.date) == dates
+  }
+}
+
 test "a note may span lines, and have commas or a date" {
   note = each("vet due\n2027-03-09", "a,b,c\nd,e,f", "a,b,c,d,e,2027-03-09")
   expect parse("notes,{header}\"{note}\",2027-03-01,0,0,0,\n") == [day(1)]
