@@ -35,7 +35,9 @@
 - A blank row is one whose cells are all empty or spaces, however many it has, even above the header.
 - One of the five columns is refused if it's there twice. Other columns may share a heading.
 - A stray or unclosed quote is refused in any column, since it could hide the rows after it. So is a
-  quoted cell that spans lines and has a date and a row's worth of commas, as two ditto marks (") make.
+  row that spans lines, as two ditto marks (") make, if a cell in it looks like a record. That's a cell
+  with three or more commas, and a date or a number by itself between commas or line breaks. For
+  this, the whole header counts as one cell.
 - Only the first fault is reported, and a cell that can't be read comes before an impossible record.
   A record with both a wrong date and too many losses is rejected for its date.
 - A file with a header and no records isn't an error.

@@ -35,7 +35,7 @@ Unreadable is Shown {
         + Column.all.map(needed => needed.name).join(",")
       :repeated_column(column) => "the header has more than one {column.name} column"
       :quoted_record(line) => "line {line}: a quote runs on into the next record. "
-        + "If it's a ditto or inch mark, remove it"
+        + "If it's a ditto or inch mark, remove it. If it's a note, put it on one line"
       :bad_cell(line, date, column, found) => {
         place = if date is some(known) { "{known} (line {line})" } else { "line {line}" }
         "{place}: {column.name} should be {column.expected}, but has \"{found}\""
@@ -54,16 +54,18 @@ pub fn parse(text: Str) -> List<Record> {
   // csv's named reader would refuse a blank row of another width, and any repeated heading.
   var reader = csv.reader(strict, ',')
   if not next_filled_row(edit reader) { fail Unreadable.missing_column(:date) }
+
+  // A header may have any width, so a row that's joined to it by quotes would pass for headings.
+  if spans_lines(reader.row) and looks_like_record(reader.row.join(",")) {
+    fail Unreadable.quoted_record(reader.line)
+  }
+
   header = parse_header(reader.row)
 
   var records = List<Record>()
   while next_filled_row(edit reader) {
     if reader.row.size != header.width {
       fail csv.ParseError { line: reader.line, kind: :wrong_cell_count }
-    }
-
-    if reader.row.any(text_in_cell => holds_record(text_in_cell, header.width)) {
-      fail Unreadable.quoted_record(reader.line)
     }
 
     records.push(parse_row(header, reader))
@@ -76,19 +78,29 @@ pub fn parse(text: Str) -> List<Record> {
 // blank row as empty cells.
 fn next_filled_row(edit reader: csv.Reader) -> Bool {
   while reader.next() {
+    // Stray quotes on two lines, such as ditto marks, are valid CSV for one cell that holds all
+    // that's between them. That would silently drop a day.
+    if spans_lines(reader.row) and reader.row.any(text_in_cell => looks_like_record(text_in_cell)) {
+      fail Unreadable.quoted_record(reader.line)
+    }
+
     if not reader.row.all(text_in_cell => text_in_cell.is_blank()) { return true }
   }
 
   false
 }
 
-// Lone quotes on two rows, such as ditto marks, are valid CSV for one cell that holds all that's
-// between them. That would silently drop a day.
-fn holds_record(text_in_cell: Str, width: Int) -> Bool {
-  text_in_cell.has('\n')
-    and text_in_cell.count(",") + 1 >= width
-    and text_in_cell.split_in(ascii_set(",\n"))
-      .any(part => Date.parse(unicode.trim(part)) is not none)
+fn spans_lines(row: [Text]) -> Bool { row.any(text_in_cell => text_in_cell.has('\n')) }
+
+// A record may have mistakes of its own, so this asks for little: commas enough for a date, deaths,
+// culls and feed, and one such value.
+fn looks_like_record(text: Str) -> Bool {
+  text.count(",") >= 3
+    and text.split_in(ascii_set(",\n")).any(part => is_date_or_number(unicode.trim(part)))
+}
+
+fn is_date_or_number(text: Str) -> Bool {
+  Date.parse(text) is not none or parse_feed(text) is not none
 }
 
 fn parse_header(row: [Text]) -> Header {

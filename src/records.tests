@@ -88,7 +88,8 @@ test "ditto marks on two rows can't hide a record, wherever the notes are" {
   })
 
   expect refusal(rows.join(each("\n", "\r\n")))
-    == "line 2: a quote runs on into the next record. If it's a ditto or inch mark, remove it"
+    == "line 2: a quote runs on into the next record. "
+      + "If it's a ditto or inch mark, remove it. If it's a note, put it on one line"
 }
 
 test "a quote in the header can't hide the first day" {
@@ -97,6 +98,25 @@ test "a quote in the header can't hide the first day" {
     2027-03-01,50,0,1,,feeders raised 2"
     2027-03-02,0,0,1,,
     """
+  expect parse(text) fails Unreadable.quoted_record(1)
+}
+
+test "quotes in the header can't turn the days into headings" {
+  text = each(
+    """
+      culls,,weights_g,deaths,date,feed_kg,"hot
+      0,",,5,2027-03-01,1.5, "
+      0, ",,5,2027-03-02,1.5,hot
+      """,
+    """
+      "hot, ",weights_g,date,deaths,culls,feed_kg, "
+      ", ",,2027-03-01,5,0,1.5, "
+      """,
+    """
+      feed_kg,deaths,weights_g,,date,culls, "
+      1.5,5, ",, ",0,"
+      """,
+  )
   expect parse(text) fails Unreadable.quoted_record(1)
 }
 
@@ -146,6 +166,22 @@ test "careless records are refused, or else every day is read" (seed: u64) {
 test "a note may span lines, and have commas or a date" {
   note = each("vet due\n2027-03-09", "a,b,c\nd,e,f", "a,b,c,d,e,2027-03-09")
   expect parse("notes,{header}\"{note}\",2027-03-01,0,0,0,\n") == [day(1)]
+}
+
+test "a heading may span lines or be a number" {
+  heading = each("Water,\nlitres", "1")
+  expect parse("\"{heading}\",{header}90,2027-03-01,0,0,0,\n") == [day(1)]
+}
+
+test "a sample's weights may span lines" {
+  expect parse("{header}2027-03-01,0,0,0,\"40\n41\"\n") == [day(1, weights: [40, 41])]
+}
+
+test "a note that looks like a record is refused, unless it's on one line" {
+  expect parse(
+    "notes,{header}\"pens 1, 2, 3, 4\nwet\",2027-03-01,0,0,0,\n"
+  ) fails Unreadable.quoted_record(2)
+  expect parse("notes,{header}\"pens 1, 2, 3, 4 wet\",2027-03-01,0,0,0,\n") == [day(1)]
 }
 
 test "a spreadsheet's export is read, whatever the order of its columns" {
