@@ -130,6 +130,25 @@ test "the summary says why a figure is unavailable" with scenarios {
   })
 }
 
+test "there's no FCR when the lost birds gained just what the others lost" with scenarios {
+  // 100 birds gain two thirds of a gram each, and 200 lose one third.
+  with_records("2027-03-01,100,0,3,42 43 43\n2027-03-02,0,0,3,41 42 42\n", () => {
+    printed = run_command("in.csv --birds 300 --weight 42 --min-sample 3").stdout
+    expect printed.lines()[2].words().last() == "n/a"
+    expect printed.contains("Feed conversion  unavailable: no weight was gained through 2027-03-02")
+  })
+}
+
+test "there's no FCR on the day that chicks get back to their starting weight" with scenarios {
+  // The samples average a sixteenth of a gram under 42 and over it, so the day between is at 42.
+  most = "42 ".repeat(15)
+  rows = "2027-03-01,0,0,200,{most}41\n2027-03-02,0,0,220,\n2027-03-03,0,0,240,{most}43\n"
+  with_records(rows, () => {
+    printed = run_command("in.csv --birds 20000 --weight 42").stdout
+    expect printed.lines()[2].words().last() == "n/a"
+  })
+}
+
 test "a flock may have no records yet" with scenarios {
   with_records("", () => {
     expect flock("in.csv") == CommandResult { stdout: "There are no daily records yet.\n" }
