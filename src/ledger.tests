@@ -1,5 +1,6 @@
 import time
 import ./fixtures { day }
+import ./units { Grams }
 
 const setup = Setup { placed: 10, start_weight: 40, min_sample: 3, tolerance: 10 }
 
@@ -19,6 +20,49 @@ test "no figure would change if the thin samples had never been taken" (
   }
 
   expect figures(all) == figures(usable)
+}
+
+// Weights this near the start leave a gain that's small enough for rounding to matter.
+type MilligramsOver = Int where -4 <= it <= 4
+type Losses = Int where 0 <= it <= 2
+data FlatDay { deaths: Losses, weighed: [MilligramsOver?; 5] }
+
+// Parts of a milligram in which any average of up to 5 birds, and any step of a line of up to 5
+// days between two of them, is a whole number.
+const parts = 60 * 60
+
+// What a bird has gained on each day as far as the last usable sample, in parts, with no rounding.
+fn exact_growth(records: [Record]) -> List<Int> {
+  var grown = List<Int>()
+  for at, record in records {
+    if record.weights.size < setup.min_sample { continue }
+    total = record.weights.sum(weight => weight.units - setup.start_weight.units)
+    (from, to) = (grown.last() else 0, total * parts / record.weights.size)
+    steps = at + 1 - grown.size
+    for step in 1..=steps { grown.push(from + (to - from) * step / steps) }
+  }
+
+  grown
+}
+
+test "an FCR needs a gain before any rounding, and 2 mg a bird is enough" (days: [FlatDay; 5]) {
+  records = List.filled_by(days.size, at => {
+    offsets = days[at].weighed.filter_map(offset => offset)
+    weights: List<Weight> =
+      offsets.map(offset => Weight(Grams.units(setup.start_weight.units + offset)))
+    day(at + 1, deaths: days[at].deaths, feed: 1, weights: weights)
+  })
+
+  entries = build(setup, records)
+  var alive: Int = setup.placed, gained_by_lost = 0
+  for at, grown in exact_growth(records) {
+    alive -= records[at].deaths
+    gained_by_lost += records[at].deaths * grown
+    gain = alive * grown + gained_by_lost
+    has_ratio = entries[at].totals.ratio_thousandths is not none
+    if gain <= 0 { expect not has_ratio }
+    if gain >= 2 * parts * setup.placed { expect has_ratio }
+  }
 }
 
 test "days follow each other across a leap day, a year's end and the last date there is" {
