@@ -6,8 +6,8 @@
 - **Does a rejected record stop the ledger?** It's taken to, since every later figure depends on it.
 - **Should weights be projected past the latest sample?** The spec only speaks of estimating between
   samples, so they aren't, and those days' feed conversion is unavailable.
-- **Is a tiny gain "no gain"?** Any gain above 0 is divided by, even one that only comes from rounding
-  weights to the milligram. So a flock that gained under half a gram shows 0.000 kg, with an FCR.
+- **Is a tiny gain "no gain"?** Only up to 1 mg a bird, which rounding could have made. Anything more
+  is divided by, so chicks that have barely grown show a huge FCR, even beside a gain of 0.000 kg.
 
 ## Rules that must always hold
 1. I can't lose more birds in a day than I had that day. A record that says so is rejected with its

@@ -20,7 +20,7 @@ prints
 
     Feed, gain and FCR (feed conversion) are running figures, and gain includes the lost birds'.
     ~ is estimated between samples. n/a is unavailable: uniformity needs 10 birds weighed that day,
-    weight and gain need such a sample that day or later, and FCR also needs a gain above 0.
+    weight and gain need such a sample that day or later, and FCR also needs a gain above 1 mg a bird.
 
     Birds            488 alive of 500, with 8 dead and 4 culled
     Bird-days        3944 through 2027-03-08
@@ -57,7 +57,8 @@ date, and no ledger is printed.
   projected past the last usable one. So a new sample fills in the days since the one before it.
 - **Gain** is what the living birds weigh, plus what the lost ones weighed, less what the flock weighed
   at the start. A lost bird is taken to weigh the flock's average for the day it was lost.
-- **Feed conversion (FCR)** is all the feed so far over that gain, if the gain is above 0.
+- **Feed conversion (FCR)** is all the feed so far over that gain. A gain of up to 1 mg for each bird
+  placed counts as none, since rounding the weights to the milligram can add that much.
 - **Uniformity** is for one day's sample. A bird exactly on the edge of the band is inside it.
 
 ## What's proved and what's tested

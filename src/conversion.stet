@@ -19,11 +19,11 @@ spec fn lost_weight(records: [Record], weights: [Weight], days: Int) -> Int {
   lost_weight(records, weights, days - 1) + lost * weights[days - 1].units
 }
 
-spec fn is_ratio(ratio: i128?, feed_grams: Int, gain_milligrams: Int) -> Bool {
+spec fn is_ratio(ratio: i128?, feed_grams: Int, gain_milligrams: Int, placed: Int) -> Bool {
   match ratio {
     some(thousandths) =>
-      gain_milligrams > 0 and is_rounded(thousandths, feed_grams * 1_000_000, gain_milligrams)
-    none => gain_milligrams <= 0
+      gain_milligrams > placed and is_rounded(thousandths, feed_grams * 1_000_000, gain_milligrams)
+    none => gain_milligrams <= placed
   }
 }
 
@@ -45,7 +45,7 @@ pub spec fn are_totals(
   living_weight = alive_after(placed, records[..at + 1]) * weights[at].units
   totals.gain_milligrams is some(gain)
     and gain == living_weight + lost_weight(records, weights, at + 1) - placed * start.units
-    and is_ratio(totals.ratio_thousandths, totals.feed_grams, gain)
+    and is_ratio(totals.ratio_thousandths, totals.feed_grams, gain, placed)
 }
 
 // Returns the totals for each record. `weights` may end before the records do.
@@ -83,18 +83,20 @@ pub fn running_totals(
     days.push(Totals {
       feed_grams,
       gain_milligrams: gain,
-      ratio_thousandths: ratio(feed_grams, gain),
+      ratio_thousandths: ratio(feed_grams, gain, placed),
     })
   }
 
   days
 }
 
-fn ratio(feed_grams: i128, gain_milligrams: i128) -> i128? {
+fn ratio(feed_grams: i128, gain_milligrams: i128, placed: Birds) -> i128? {
   proved require 0 <= feed_grams <= max_days * max_units
-  claim is_ratio(result, feed_grams, gain_milligrams)
+  claim is_ratio(result, feed_grams, gain_milligrams, placed)
 
-  if gain_milligrams <= 0 { return none }
+  // Rounding an average, and then an estimate, can add half a milligram each to a bird's weight. So
+  // up to a milligram a bird may be no gain at all.
+  if gain_milligrams <= placed { return none }
   (feed_grams * 1_000_000).div_round(gain_milligrams, :half_up)
 }
 

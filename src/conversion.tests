@@ -29,6 +29,14 @@ test "there's no ratio without a gain" {
     == Totals { feed_grams: 1000, gain_milligrams: -100_000, ratio_thousandths: none }
 }
 
+test "a ratio needs a gain of more than a milligram for each bird that was placed" {
+  records = [day(1, deaths: 1, feed: 1), day(2)]
+  expect final_totals(records, [100.001, 100.001])
+    == Totals { feed_grams: 1000, gain_milligrams: 10, ratio_thousandths: none }
+  expect final_totals(records, [100.002, 100.001])
+    == Totals { feed_grams: 1000, gain_milligrams: 11, ratio_thousandths: 90_909_091 }
+}
+
 test "a day with no weight has its feed, but no gain or ratio" {
   expect final_totals([day(1, feed: 1), day(2, feed: 2)], [200])
     == Totals { feed_grams: 3000, gain_milligrams: none, ratio_thousandths: none }

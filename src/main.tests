@@ -32,7 +32,7 @@ test "the ledger has a line for each day, a key and a summary" with scenarios {
 
         Feed, gain and FCR (feed conversion) are running figures, and gain includes the lost birds'.
         ~ is estimated between samples. n/a is unavailable: uniformity needs 10 birds weighed that day,
-        weight and gain need such a sample that day or later, and FCR also needs a gain above 0.
+        weight and gain need such a sample that day or later, and FCR also needs a gain above 1 mg a bird.
 
         Birds            97 alive of 100, with 2 dead and 1 culled
         Bird-days        294 through 2027-03-03

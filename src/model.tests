@@ -85,7 +85,7 @@ pub fn Flock.outcome(self) -> Outcome {
       })
 
       gain = decimal(gained, 1_000_000, 3)
-      if gained > 0 { ratio = decimal(feed * 1000, gained, 3) }
+      if gained > @placed { ratio = decimal(feed * 1000, gained, 3) }
     }
 
     // Each usable sample replaces what the summary had from the one before.

@@ -62,7 +62,7 @@ fn key(setup: Setup) -> Text {
   """
     Feed, gain and FCR (feed conversion) are running figures, and gain includes the lost birds'.
     ~ is estimated between samples. {unavailable} is unavailable: uniformity needs {setup.min_sample} birds weighed that day,
-    weight and gain need such a sample that day or later, and FCR also needs a gain above 0.
+    weight and gain need such a sample that day or later, and FCR also needs a gain above 1 mg a bird.
 
     """
 }
