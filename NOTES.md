@@ -8,6 +8,14 @@
   samples, so they aren't, and those days' feed conversion is unavailable.
 - **Is a tiny gain "no gain"?** Only up to 1 mg a bird, which rounding could have made. Anything more
   is divided by, so chicks that have barely grown show a huge FCR, even beside a gain of 0.000 kg.
+- **Should a sample be refused when no birds are left?** It isn't, and it changes the estimated weight
+  of the birds lost since the sample before. So the next flock's weights, in the same file, inflate
+  this one's gain.
+- **Should an unlikely weight be questioned?** Any weight above 0 is believed. So `1 250` is two birds,
+  of 1 g and 250 g, `1.250` is 1.25 g, and a file that's cut off inside `1550` has a bird of 15 g.
+- **Should a row be allowed to span lines?** It is, for notes and headings from a spreadsheet, so
+  telling it from stray quotes is a guess (see below). That refuses some real notes. Refusing every
+  such row would be the only sure way never to miss a day.
 
 ## Rules that must always hold
 1. I can't lose more birds in a day than I had that day. A record that says so is rejected with its
@@ -23,8 +31,9 @@
 ## Other rules that a user would notice
 - Feed and weights take up to 3 decimals, and the percentage up to 2. More are refused, not rounded,
   unless they're zeros.
-- Average and estimated weights are rounded to the milligram before the gain is worked out. Whether a
-  bird is uniform goes by the exact average.
+- Average and estimated weights are rounded to the milligram before the gain is worked out, which can
+  move it by up to 1 g for each 1,000 birds. The printed weight is rounded from those milligrams, so an
+  average of 50.0495 g shows as 50.1. Whether a bird is uniform goes by the exact average.
 - Printed figures are rounded to the nearest, with halves away from zero. A gain may be negative.
 - The summary's feed conversion and uniformity are those of the latest usable sample, with its date.
   If there's no gain on that day, an earlier day's ratio isn't shown in its place.

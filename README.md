@@ -35,7 +35,7 @@ prints
 | `--min-sample N` | A sample of fewer birds is too thin to use. 10 by default, and at least 2. |
 
 It exits with 1 if it refuses the records, 2 for a wrong option or a file that it can't open, and 3
-if it can't write the ledger.
+if it can't write the ledger. A closed pipe, as with `| head`, ends it quietly with 141.
 
 ## The records
 A CSV file, or `-` for standard input, with one row for every day, in order:
@@ -67,10 +67,10 @@ Proved, for any records once they've been read:
   rejection has the first such record's date, a reason that's true of it, and the right numbers.
 - Each day's living birds are those placed less those lost, and bird-days add up the birds that
   began each day.
-- Each weight is the nearest milligram to the line between the measurements around it, and is never
-  outside them.
+- A sample's average is right to the nearest milligram. An estimate is the nearest milligram to the
+  line between the rounded weights around it, and is never outside them.
 - Each day's feed, gain, FCR and uniformity are as described above. A figure is unavailable just when
-  the samples are too thin or, for FCR, there's no gain, and just then is it written as unavailable.
+  the key says that it is, and just then is it written as unavailable.
 - The summary's deaths, culls and bird-days cover every record, and its living, dead and culled birds
   add up to those placed. Its FCR and uniformity are those of the latest usable sample's day.
 - Averages, estimates, uniformity and FCR are rounded to the nearest, with halves away from zero.
@@ -86,8 +86,11 @@ Also proved:
 
 The proofs stop at the figures. Gain is exact for weights that are already rounded to the milligram,
 and not for the unrounded averages. These are only tested:
+- **Rounding never gives an FCR to a flock that gained nothing.** Generated flocks are compared with
+  their gain in exact fractions.
 - **Reading the options and the CSV rightly.** Generated records are read back from untidy layouts,
-  and damaged files are tried.
+  and damaged files are tried. Files with stray quotes and other slips have to be refused, or have
+  every day read.
 - **Putting each figure in its place,** with the right decimals and words. The table, the summary and
   a rejection's message are compared with a model that follows each bird, on generated options and
   records for up to 60 birds. The example above is a test too.
