@@ -1,21 +1,11 @@
 # Notes
 
 ## Open questions about the spec
-- **How thin is too thin?** The spec gives no number. A sample of fewer than 10 birds is taken as too
-  thin, and the grower can change that, down to 2.
-- **Does a rejected record stop the ledger?** It's taken to, since every later figure depends on it.
-- **Should weights be projected past the latest sample?** The spec only speaks of estimating between
-  samples, so they aren't, and those days' feed conversion is unavailable.
-- **Is a tiny gain "no gain"?** Only up to 1 mg a bird, which rounding could have made. Anything more
-  is divided by, so chicks that have barely grown show a huge FCR, even beside a gain of 0.000 kg.
 - **Should a sample be refused when no birds are left?** It isn't, and it changes the estimated weight
   of the birds lost since the sample before. So the next flock's weights, in the same file, inflate
   this one's gain.
 - **Should an unlikely weight be questioned?** Any weight above 0 is believed. So `1 250` is two birds,
   of 1 g and 250 g, `1.250` is 1.25 g, and a file that's cut off inside `1550` has a bird of 15 g.
-- **Should a row be allowed to span lines?** It is, for notes and headings from a spreadsheet, so
-  telling it from stray quotes is a guess (see below). That refuses some real notes. Refusing every
-  such row would be the only sure way never to miss a day.
 
 ## Rules that must always hold
 1. I can't lose more birds in a day than I had that day. A record that says so is rejected with its
@@ -29,6 +19,8 @@
 7. I'm never shown a figure that rests on too thin a sample, or on no gain. It's shown as unavailable.
 
 ## Other rules that a user would notice
+- Any gain above 1 mg a bird is divided by, however large the FCR. So chicks that have barely grown
+  show a huge one, even beside a gain of 0.000 kg.
 - Feed and weights take up to 3 decimals, and the percentage up to 2. More are refused, not rounded,
   unless they're zeros.
 - Average and estimated weights are rounded to the milligram before the gain is worked out, which can

@@ -47,6 +47,9 @@ A CSV file, or `-` for standard input, with one row for every day, in order:
 `feed_kg` is what the whole flock ate that day. `weights_g` has each weighed bird's weight, with
 spaces between them, and is the only cell that may be empty. Other columns, such as notes, are ignored.
 
+A quoted cell may span lines, but the check for stray quotes can then refuse a real note that looks
+like a record, such as "pens 1, 2, 3, 4". If it does, put the note on one line.
+
 A record that loses more birds than were alive, or isn't for the next day, is rejected with its
 date, and no ledger is printed.
 
