@@ -70,6 +70,56 @@ test "an impossible record is rejected with its date, and no ledger is printed" 
   })
 }
 
+test "one mistyped weight has its record rejected" with scenarios {
+  (typed, heaviest, lightest) = each(
+    ("15500", "15500", "1450"),
+    ("1 550", "1520", "1"),
+    ("1.550", "1520", "1.55"),
+    ("15", "1520", "15"),
+  )
+
+  row = "2027-04-01,0,0,160,1450 1480 1500 1500 1520 1500 1490 1510 1500"
+  with_records("{row} 1550\n", () => {
+    options = "--birds 1000 --weight 1405"
+    expect run_command("in.csv {options}").stdout.contains("Feed conversion  1.684 ")
+
+    // It comes before a later record's fault.
+    later = each("", "2027-04-02,1001,0,160,\n")
+    expect run_command("- {options}", "{header}{row} {typed}\n{later}") == refused(
+      "2027-04-01: the heaviest weight, {heaviest} g, is more than 8 times the lightest, {lightest} g"
+    )
+  })
+}
+
+test "weights a milligram over 8 times apart are rejected, even in a thin sample" with scenarios {
+  with_records("2027-04-01,0,0,16,\n2027-04-02,1,0,16,1600.001 200\n", () => {
+    expect run_command("in.csv --birds 100 --weight 1100") == refused(
+      "2027-04-02: the heaviest weight, 1600.001 g, is more than 8 times the lightest, 200 g"
+    )
+  })
+}
+
+test "a runt may weigh exactly an eighth of the heaviest bird" with scenarios {
+  with_records("2027-04-01,1,0,16,200 1500 1500 1600\n", () => {
+    expect run_command("in.csv --birds 100 --weight 1100 --min-sample 4") == CommandResult {
+      stdout: """
+        Date        Deaths  Culls  Alive  Bird-days  Weighed  Uniformity  Weight g  Feed kg  Gain kg    FCR
+        2027-04-01       1      0     99        100        4       0.00%    1200.0   16.000   10.000  1.600
+
+        Feed, gain and FCR (feed conversion) are running figures, and gain includes the lost birds'.
+        ~ is estimated between samples. n/a is unavailable: uniformity needs 4 birds weighed that day,
+        weight and gain need such a sample that day or later, and FCR also needs a gain above 1 mg a bird.
+
+        Birds            99 alive of 100, with 1 dead and 0 culled
+        Bird-days        100 through 2027-04-01
+        Feed conversion  1.600 through 2027-04-01, adjusted for losses
+        Uniformity       0.00% within 10% of the average on 2027-04-01
+
+        """,
+    }
+  })
+}
+
 test "a cell that can't be read is reported before an earlier impossible record" with scenarios {
   with_records("2027-03-01,101,0,1,\n2027-03-02,0,x,1,\n2027-03-03,y,0,1,\n", () => {
     expect flock("in.csv") == refused(
