@@ -1,7 +1,7 @@
 // Counts the living birds day by day, and rejects records that can't be true.
 import time { Date }
 import ./records { Record }
-import ./units { Birds }
+import ./units { Birds, Weight }
 
 // More days than there are from year 0 to 9999. No two records can have the same date.
 pub const max_days = 10_000 * 366
@@ -43,11 +43,19 @@ spec fn is_next_day(records: [Record], at: Int) -> Bool {
   records[at].date.day_number() == records[at - 1].date.day_number() + 1
 }
 
+// Whether no bird weighs more than 8 times as much as another.
+spec fn are_alike(weights: [Weight]) -> Bool {
+  every one in weights {
+    every other in weights { one.units <= 8 * other.units }
+  }
+}
+
 // Whether the record at `at` can follow those before it.
 pub spec fn is_possible(placed: Int, records: [Record], at: Int) -> Bool {
   0 <= at < records.size
     and records[at].deaths + records[at].culls <= alive_after(placed, records[..at])
     and is_next_day(records, at)
+    and are_alike(records[at].weights)
 }
 
 // Whether `reason` is true of the record at `at`, and has its numbers. A wrong date comes first,

@@ -49,6 +49,13 @@ spec fn never_grew(setup: Setup, records: [Record]) -> Bool {
   }
 }
 
+spec fn is_near_every_bird(entry: Entry) -> Bool {
+  summary = entry.sample else return true
+  every weight in entry.record.weights {
+    summary.average.units <= 8 * weight.units and weight.units <= 8 * summary.average.units
+  }
+}
+
 // Returns an entry for each record.
 pub fn build(setup: Setup, records: [Record]) -> List<Entry> {
   claim never panics
@@ -66,6 +73,12 @@ pub fn build(setup: Setup, records: [Record]) -> List<Entry> {
   // If no bird in a usable sample outweighed the start, no day has a ratio, whatever was lost.
   claim if succeeds and never_grew(setup, records) {
     every entry in result { entry.totals.ratio_thousandths is none }
+  }
+
+  // No slip can drag a day's average to more than 8 times any bird that was weighed, or to less
+  // than an eighth of one.
+  claim if succeeds {
+    every entry in result { is_near_every_bird(entry) }
   }
 
   counts = census.count(setup.placed, records)

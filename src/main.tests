@@ -205,8 +205,7 @@ test "a flock may have no records yet" with scenarios {
   })
 }
 
-test "all that's printed matches a model that follows each bird" (drawn: model.Flock)
-    with scenarios {
+fn expect_as_modeled(drawn: model.Flock) {
   with_records(drawn.csv_rows(), () => {
     printed = run_command("in.csv {drawn.options()}")
     match drawn.outcome() {
@@ -221,6 +220,15 @@ test "all that's printed matches a model that follows each bird" (drawn: model.F
       }
     }
   })
+}
+
+test "all that's printed matches a model that follows each bird" (drawn: model.Flock)
+    with scenarios {
+  expect_as_modeled(drawn)
+}
+
+test "the model is matched too when no weights are rejected" (drawn: model.Flock) with scenarios {
+  expect_as_modeled(drawn.weighed_with_care())
 }
 
 test "damaged records are read or refused, and never cause a panic" (position: u16, new_byte: u8?)

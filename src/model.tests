@@ -48,6 +48,18 @@ pub fn Flock.csv_rows(self) -> Text {
   rows
 }
 
+// The same flock, with no weights that would be rejected. Few long records are drawn that way.
+pub fn Flock.weighed_with_care(self) -> Flock {
+  var days = List<Day>()
+  for at, day in @days {
+    weights = @weighed(at + 1)
+    runt = ((weights.max() else 0) + 7) / 8
+    days.push(Day { ..day, weights: weights.map(weight => :milligrams(Int(max(weight, runt)))) })
+  }
+
+  Flock { ..self, days }
+}
+
 pub fn Flock.outcome(self) -> Outcome {
   if @days.is_empty() { return :empty }
   var lost_on = List<Int?>(), rows = List<Text>(), dead = 0, culled = 0, alive = 0, bird_days = 0
@@ -71,6 +83,13 @@ pub fn Flock.outcome(self) -> Outcome {
       )
       lost_on[bird] = today
       if turn < day.deaths { dead += 1 } else { culled += 1 }
+    }
+
+    if @weighed(today).sorted() is [lightest, .., heaviest] and heaviest > 8 * lightest {
+      return :rejected(
+        "{dated}: the heaviest weight, {short(decimal(heaviest, 1000, 3))} g, "
+          + "is more than 8 times the lightest, {short(decimal(lightest, 1000, 3))} g"
+      )
     }
 
     alive = lost_on.count(lost => lost is none)
