@@ -4,8 +4,6 @@
 - **Should a sample be refused when no birds are left?** It isn't, and it changes the estimated weight
   of the birds lost since the sample before. So the next flock's weights, in the same file, inflate
   this one's gain.
-- **Should an unlikely weight be questioned?** Any weight above 0 is believed. So `1 250` is two birds,
-  of 1 g and 250 g, `1.250` is 1.25 g, and a file that's cut off inside `1550` has a bird of 15 g.
 
 ## Rules that must always hold
 1. I can't lose more birds in a day than I had that day. A record that says so is rejected with its
@@ -17,6 +15,7 @@
 5. An estimated weight is never outside the two measured weights on either side of it.
 6. Uniformity is the share of a sample's birds that are within my percentage of its average.
 7. I'm never shown a figure that rests on too thin a sample, or on no gain. It's shown as unavailable.
+8. No ledger rests on a sample whose heaviest bird is more than 8 times its lightest.
 
 ## Other rules that a user would notice
 - Any gain above 1 mg a bird is divided by, however large the FCR. So chicks that have barely grown
@@ -40,5 +39,5 @@
   with three or more commas, and a date or a number by itself between commas or line breaks. For
   this, the whole header counts as one cell.
 - Only the first fault is reported, and a cell that can't be read comes before an impossible record.
-  A record with both a wrong date and too many losses is rejected for its date.
+  Within a record, the order is: wrong date, too many losses, weights too far apart.
 - A file with a header and no records isn't an error.

@@ -50,8 +50,13 @@ spaces between them, and is the only cell that may be empty. Other columns, such
 A quoted cell may span lines, but the check for stray quotes can then refuse a real note that looks
 like a record, such as "pens 1, 2, 3, 4". If it does, put the note on one line.
 
-A record that loses more birds than were alive, or isn't for the next day, is rejected with its
-date, and no ledger is printed.
+A record is rejected with its date, and no ledger is printed, if:
+- It isn't for the next day.
+- It loses more birds than were alive.
+- Its heaviest weight is more than 8 times its lightest, even in a thin sample. Exactly 8 times is
+  accepted, which leaves room for a real runt. This catches `15500` or `1 550` typed for `1550`. But
+  one day is never compared with another, and a smaller slip, or a whole sample in the wrong unit, is
+  still believed.
 
 ## How it counts
 - **Bird-days.** A bird counts for the whole of the day on which it's lost. Alive is at the day's end.

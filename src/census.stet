@@ -6,6 +6,9 @@ import ./units { Birds, Weight }
 // More days than there are from year 0 to 9999. No two records can have the same date.
 pub const max_days = 10_000 * 366
 
+// A day's heaviest bird may weigh this many times its lightest, which leaves room for a real runt.
+const max_spread = 8
+
 // The flock at the end of a day.
 pub data Count { alive: Birds, bird_days: i128 }
 
@@ -14,6 +17,7 @@ pub data Rejected { date: Date, reason: Reason }
 pub type Reason =
   | too_many_lost(deaths: Birds, culls: Birds, alive: Birds)
   | not_next_day(previous: Date)
+  | too_far_apart(heaviest: Weight, lightest: Weight)
 
 Rejected is Shown {
   fn text(self) -> Text {
@@ -22,9 +26,13 @@ Rejected is Shown {
         "{@date}: {deaths} dead and {culls} culled is more than the {alive} alive that day"
       :not_next_day(previous) =>
         "{@date}: this record follows {previous}, but there must be one for each day, in order"
+      :too_far_apart(heaviest, lightest) => "{@date}: the heaviest weight, {in_grams(heaviest)}, "
+        + "is more than {max_spread} times the lightest, {in_grams(lightest)}"
     }
   }
 }
+
+fn in_grams(weight: Weight) -> Text { "{weight.text().without_trailing_zeros()} g" }
 
 // The birds that are left after these days, which is also how many begin the next.
 pub spec fn alive_after(placed: Int, days: [Record]) -> Int {
@@ -59,7 +67,7 @@ pub spec fn is_possible(placed: Int, records: [Record], at: Int) -> Bool {
 }
 
 // Whether `reason` is true of the record at `at`, and has its numbers. A wrong date comes first,
-// since the birds alive on such a day aren't known.
+// since the birds alive on such a day aren't known. Then come the losses, and then the weights.
 spec fn is_reason(reason: Reason, placed: Int, records: [Record], at: Int) -> Bool {
   if not (0 <= at < records.size) { return false }
   match reason {
@@ -70,6 +78,12 @@ spec fn is_reason(reason: Reason, placed: Int, records: [Record], at: Int) -> Bo
       and deaths + culls > alive
     :not_next_day(previous) =>
       at > 0 and previous == records[at - 1].date and not is_next_day(records, at)
+    :too_far_apart(heaviest, lightest) => is_next_day(records, at)
+      and records[at].deaths + records[at].culls <= alive_after(placed, records[..at])
+      and records[at].weights.has(heaviest)
+      and records[at].weights.has(lightest)
+      and records[at].weights.all(weight => lightest <= weight <= heaviest)
+      and heaviest.units > 8 * lightest.units
   }
 }
 
@@ -117,6 +131,12 @@ pub fn count(placed: Birds, records: [Record]) -> List<Count> {
         date: record.date,
         reason: :too_many_lost(record.deaths, record.culls, alive),
       }
+    }
+
+    if record.weights.max() is some(heaviest)
+        and record.weights.min() is some(lightest)
+        and heaviest.units > i128(lightest.units) * max_spread {
+      fail Rejected { date: record.date, reason: :too_far_apart(heaviest, lightest) }
     }
 
     bird_days += alive

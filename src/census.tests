@@ -1,4 +1,5 @@
 import ./fixtures { date, day }
+import ./units { Grams }
 
 fn rejection(placed: Birds, records: [Record]) -> Rejected? {
   _ = count(placed, records) catch rejected { return rejected }
@@ -37,6 +38,26 @@ test "a repeated, missing or earlier day is rejected" {
 test "a record with a wrong date and too many losses is rejected for its date" {
   expect rejection(10, [day(1), day(3, deaths: 11)])
     == Rejected { date: date(3), reason: :not_next_day(date(1)) }
+}
+
+test "the widest and the heaviest weights are compared exactly, and don't overflow" {
+  most = Weight(Grams.units(Int.max_value()))
+  eighth = Weight(Grams.units(Int.max_value() / 8 + 1))
+  expect rejection(10, [day(1, weights: [most, most, eighth])]) is none
+
+  lightest = each(0.001, Weight(Grams.units(eighth.units - 1)))
+  expect rejection(10, [day(1, weights: [eighth, most, lightest])])
+    == Rejected { date: date(1), reason: :too_far_apart(most, lightest) }
+}
+
+test "a day's weights are never compared with another day's" {
+  records = [day(1, weights: [40, 41]), day(2, weights: [4000]), day(3, weights: [4, 5])]
+  expect rejection(10, records) is none
+}
+
+test "a wrong date and too many losses both come before weights that are too far apart" {
+  expect rejection(10, [day(1), day(3, weights: [5, 50])])?.reason == :not_next_day(date(1))
+  expect rejection(10, [day(1, culls: 11, weights: [5, 50])])?.reason == :too_many_lost(0, 11, 10)
 }
 
 expect count(10, []) == []

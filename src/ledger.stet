@@ -95,7 +95,14 @@ pub fn build(setup: Setup, records: [Record]) -> List<Entry> {
     totals: totals[at],
   })
 
-  // These are the weights that the last claim says exist.
+  prove every at in 0..records.size { is_near_every_bird(entries[at]) } by {
+    prove is_possible(setup.placed, records, at)
+    if samples[at] is some(summary) {
+      sample.average_is_among_weights(summary, records[at].weights, setup.tolerance)
+    }
+  }
+
+  // These are the weights that the claim about the totals says exist.
   prove has_totals(entries, setup, records, weights)
   prove if never_grew(setup, records) { totals.all(day => day.ratio_thousandths is none) } by {
     spec start = setup.start_weight

@@ -13,7 +13,10 @@ test "no figure would change if the thin samples had never been taken" (
   samples: List<List<Weight>>,
 ) {
   var all = List<Record>(), usable = List<Record>()
-  for at, weights in samples {
+  for at, drawn in samples {
+    // Weights that are too far apart would be rejected, so the lightest are raised.
+    runt = (drawn.max()?.units else 0).ceil_div(8)
+    weights: List<Weight> = drawn.map(weight => Weight(Grams.units(max(weight.units, runt))))
     record = day(at + 1, deaths: if at < 5 { 1 } else { 0 }, feed: 1, weights: weights)
     all.push(record)
     usable.push(if weights.size < 3 { Record { ..record, weights: [] } } else { record })

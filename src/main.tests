@@ -99,6 +99,13 @@ test "weights a milligram over 8 times apart are rejected, even in a thin sample
   })
 }
 
+test "too many losses are reported before weights that are too far apart" with scenarios {
+  with_records("2027-03-01,70,41,1,5 50 50\n", () => {
+    expect run_command("in.csv --birds 100 --weight 42 --min-sample 2")
+      == refused("2027-03-01: 70 dead and 41 culled is more than the 100 alive that day")
+  })
+}
+
 test "a runt may weigh exactly an eighth of the heaviest bird" with scenarios {
   with_records("2027-04-01,1,0,16,200 1500 1500 1600\n", () => {
     expect run_command("in.csv --birds 100 --weight 1100 --min-sample 4") == CommandResult {
@@ -121,7 +128,8 @@ test "a runt may weigh exactly an eighth of the heaviest bird" with scenarios {
 }
 
 test "a cell that can't be read is reported before an earlier impossible record" with scenarios {
-  with_records("2027-03-01,101,0,1,\n2027-03-02,0,x,1,\n2027-03-03,y,0,1,\n", () => {
+  first = each("2027-03-01,101,0,1,", "2027-03-01,0,0,1,5 50")
+  with_records("{first}\n2027-03-02,0,x,1,\n2027-03-03,y,0,1,\n", () => {
     expect flock("in.csv") == refused(
       `2027-03-02 (line 3): culls should be a whole number of birds, 0 or more, but has "x"`
     )

@@ -53,6 +53,23 @@ pub proof fn bound_average(summary: Summary, weights: [Weight], tolerance: Toler
   bound_milligrams(weights, top)
 }
 
+// An average is never outside its birds' weights.
+pub proof fn average_is_among_weights(summary: Summary, weights: [Weight], tolerance: Tolerance) {
+  require is_summary(summary, weights, tolerance) and weights.size > 0
+  claim any weight in weights { weight <= summary.average }
+  claim any weight in weights { weight >= summary.average }
+
+  if weights.max() is some(heaviest) { bound_milligrams(weights, heaviest) }
+  if weights.min() is some(lightest) { bound_milligrams_below(weights, lightest) }
+}
+
+proof fn bound_milligrams_below(weights: [Weight], bottom: Weight) {
+  require every weight in weights { weight >= bottom }
+  claim milligrams(weights) >= weights.size * bottom.units
+
+  if weights.size > 0 { bound_milligrams_below(weights[..weights.size - 1], bottom) }
+}
+
 proof fn bound_milligrams(weights: [Weight], top: Weight) {
   require every weight in weights { weight <= top }
   claim milligrams(weights) <= weights.size * top.units
