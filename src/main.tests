@@ -127,6 +127,43 @@ test "a runt may weigh exactly an eighth of the heaviest bird" with scenarios {
   })
 }
 
+test "weights from an empty house are rejected" with scenarios {
+  with_records("2027-03-01,0,0,1,50 50\n2027-03-02,0,100,1,\n2027-03-03,0,0,0,900 900\n", () => {
+    expect run_command("in.csv --birds 100 --weight 42 --min-sample 2")
+      == refused("2027-03-03: this record has weights, but no birds were left to weigh")
+  })
+}
+
+test "even a thin sample is rejected, days after the last birds were lost" with scenarios {
+  with_records("2027-03-01,60,40,1,\n2027-03-02,0,0,0,\n2027-03-03,0,0,0,900\n", () => {
+    expect run_command("in.csv --birds 100 --weight 42")
+      == refused("2027-03-03: this record has weights, but no birds were left to weigh")
+  })
+}
+
+test "birds may be weighed on their last day, and feed still counts after it" with scenarios {
+  with_records("2027-03-01,0,0,1,50 50\n2027-03-02,0,100,1,58 62\n2027-03-03,0,0,0.5,\n", () => {
+    expect run_command("in.csv --birds 100 --weight 42 --min-sample 2") == CommandResult {
+      stdout: """
+        Date        Deaths  Culls  Alive  Bird-days  Weighed  Uniformity  Weight g  Feed kg  Gain kg    FCR
+        2027-03-01       0      0    100        100        2     100.00%      50.0    1.000    0.800  1.250
+        2027-03-02       0    100      0        200        2     100.00%      60.0    2.000    1.800  1.111
+        2027-03-03       0      0      0        200        0         n/a       n/a    2.500      n/a    n/a
+
+        Feed, gain and FCR (feed conversion) are running figures, and gain includes the lost birds'.
+        ~ is estimated between samples. n/a is unavailable: uniformity needs 2 birds weighed that day,
+        weight and gain need such a sample that day or later, and FCR also needs a gain above 1 mg a bird.
+
+        Birds            0 alive of 100, with 0 dead and 100 culled
+        Bird-days        200 through 2027-03-03
+        Feed conversion  1.111 through 2027-03-02, adjusted for losses
+        Uniformity       100.00% within 10% of the average on 2027-03-02
+
+        """,
+    }
+  })
+}
+
 test "a cell that can't be read is reported before an earlier impossible record" with scenarios {
   first = each("2027-03-01,101,0,1,", "2027-03-01,0,0,1,5 50")
   with_records("{first}\n2027-03-02,0,x,1,\n2027-03-03,y,0,1,\n", () => {
