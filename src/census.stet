@@ -63,6 +63,7 @@ pub spec fn is_possible(placed: Int, records: [Record], at: Int) -> Bool {
   0 <= at < records.size
     and records[at].deaths + records[at].culls <= alive_after(placed, records[..at])
     and is_next_day(records, at)
+    and (records[at].weights.size == 0 or alive_after(placed, records[..at]) > 0)
     and are_alike(records[at].weights)
 }
 

@@ -56,6 +56,13 @@ spec fn is_near_every_bird(entry: Entry) -> Bool {
   }
 }
 
+spec fn is_unweighed(entry: Entry) -> Bool {
+  entry.sample is none
+    and entry.weight is none
+    and entry.totals.gain_milligrams is none
+    and entry.totals.ratio_thousandths is none
+}
+
 // Returns an entry for each record.
 pub fn build(setup: Setup, records: [Record]) -> List<Entry> {
   claim never panics
@@ -79,6 +86,13 @@ pub fn build(setup: Setup, records: [Record]) -> List<Entry> {
   // than an eighth of one.
   claim if succeeds {
     every entry in result { is_near_every_bird(entry) }
+  }
+
+  // Once the house is empty, no day is given a weight, a gain or a ratio.
+  claim if succeeds {
+    every at in 1..result.size {
+      if result[at - 1].count.alive == 0 { is_unweighed(result[at]) }
+    }
   }
 
   counts = census.count(setup.placed, records)

@@ -52,7 +52,8 @@ pub fn Flock.csv_rows(self) -> Text {
 pub fn Flock.weighed_with_care(self) -> Flock {
   var days = List<Day>()
   for at, day in @days {
-    weights = @weighed(at + 1)
+    lost = @days[..at].sum(earlier => earlier.deaths + earlier.culls)
+    weights: List<i128> = if lost < @placed { @weighed(at + 1) } else { [] }
     runt = ((weights.max() else 0) + 7) / 8
     days.push(Day { ..day, weights: weights.map(weight => :milligrams(Int(max(weight, runt)))) })
   }
@@ -83,6 +84,10 @@ pub fn Flock.outcome(self) -> Outcome {
       )
       lost_on[bird] = today
       if turn < day.deaths { dead += 1 } else { culled += 1 }
+    }
+
+    if at_dawn == 0 and not day.weights.is_empty() {
+      return :rejected("{dated}: this record has weights, but no birds were left to weigh")
     }
 
     if @weighed(today).sorted() is [lightest, .., heaviest] and heaviest > 8 * lightest {
