@@ -1,9 +1,7 @@
 # Notes
 
 ## Open questions about the spec
-- **Should a sample be refused when no birds are left?** It isn't, and it changes the estimated weight
-  of the birds lost since the sample before. So the next flock's weights, in the same file, inflate
-  this one's gain.
+None.
 
 ## Rules that must always hold
 1. I can't lose more birds in a day than I had that day. A record that says so is rejected with its
@@ -16,6 +14,8 @@
 6. Uniformity is the share of a sample's birds that are within my percentage of its average.
 7. I'm never shown a figure that rests on too thin a sample, or on no gain. It's shown as unavailable.
 8. No ledger rests on a sample whose heaviest bird is more than 8 times its lightest.
+9. No ledger rests on weights from a day that began with no birds.
+10. A record that can be read, is for the next day and breaks none of 1, 8 and 9 is never rejected.
 
 ## Other rules that a user would notice
 - Any gain above 1 mg a bird is divided by, however large the FCR. So chicks that have barely grown
@@ -28,8 +28,8 @@
 - Printed figures are rounded to the nearest, with halves away from zero. A gain may be negative.
 - The summary's feed conversion and uniformity are those of the latest usable sample, with its date.
   If there's no gain on that day, an earlier day's ratio isn't shown in its place.
-- Feed and weights aren't checked against the birds alive. A sample may be larger than the flock, as
-  when a platform scale weighs a bird twice, and feed still counts when no birds are left.
+- A sample may be larger than the flock, as when a platform scale weighs a bird twice. Feed isn't
+  checked against the birds alive, and still counts when none are left.
 - Columns may be in any order, and headings in either case. Blank rows and spaces around cells are
   ignored. The file has to be UTF-8.
 - A blank row is one whose cells are all empty or spaces, however many it has, even above the header.
@@ -39,5 +39,5 @@
   with three or more commas, and a date or a number by itself between commas or line breaks. For
   this, the whole header counts as one cell.
 - Only the first fault is reported, and a cell that can't be read comes before an impossible record.
-  Within a record, the order is: wrong date, too many losses, weights too far apart.
+  Within a record, the order is: wrong date, too many losses, no birds to weigh, weights too far apart.
 - A file with a header and no records isn't an error.

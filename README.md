@@ -53,6 +53,8 @@ like a record, such as "pens 1, 2, 3, 4". If it does, put the note on one line.
 A record is rejected with its date, and no ledger is printed, if:
 - It isn't for the next day.
 - It loses more birds than were alive.
+- It has any weights, and its day began with no birds alive. Weights from the day that the last birds
+  are lost are used, and later records may still have feed.
 - Its heaviest weight is more than 8 times its lightest, even in a thin sample. Exactly 8 times is
   accepted, which leaves room for a real runt. This catches `15500` or `1 550` typed for `1550`. But
   one day is never compared with another, and a smaller slip, or a whole sample in the wrong unit, is

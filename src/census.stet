@@ -17,6 +17,7 @@ pub data Rejected { date: Date, reason: Reason }
 pub type Reason =
   | too_many_lost(deaths: Birds, culls: Birds, alive: Birds)
   | not_next_day(previous: Date)
+  | none_to_weigh
   | too_far_apart(heaviest: Weight, lightest: Weight)
 
 Rejected is Shown {
@@ -26,6 +27,7 @@ Rejected is Shown {
         "{@date}: {deaths} dead and {culls} culled is more than the {alive} alive that day"
       :not_next_day(previous) =>
         "{@date}: this record follows {previous}, but there must be one for each day, in order"
+      :none_to_weigh => "{@date}: this record has weights, but no birds were left to weigh"
       :too_far_apart(heaviest, lightest) => "{@date}: the heaviest weight, {in_grams(heaviest)}, "
         + "is more than {max_spread} times the lightest, {in_grams(lightest)}"
     }
@@ -37,6 +39,14 @@ fn in_grams(weight: Weight) -> Text { "{weight.text().without_trailing_zeros()} 
 // The birds that are left after these days, which is also how many begin the next.
 pub spec fn alive_after(placed: Int, days: [Record]) -> Int {
   placed - days.sum(day => day.deaths + day.culls)
+}
+
+// A flock never grows in number.
+pub proof fn alive_never_rises(placed: Int, records: [Record], earlier: Int, later: Int) {
+  require 0 <= earlier <= later <= records.size
+  claim alive_after(placed, records[..later]) <= alive_after(placed, records[..earlier])
+
+  if earlier < later { alive_never_rises(placed, records, earlier, later - 1) }
 }
 
 pub spec fn bird_days_in(placed: Int, days: [Record]) -> Int {
@@ -68,7 +78,8 @@ pub spec fn is_possible(placed: Int, records: [Record], at: Int) -> Bool {
 }
 
 // Whether `reason` is true of the record at `at`, and has its numbers. A wrong date comes first,
-// since the birds alive on such a day aren't known. Then come the losses, and then the weights.
+// since the birds alive on such a day aren't known. Then come too many losses, no birds to weigh
+// and weights that are too far apart.
 spec fn is_reason(reason: Reason, placed: Int, records: [Record], at: Int) -> Bool {
   if not (0 <= at < records.size) { return false }
   match reason {
@@ -79,8 +90,13 @@ spec fn is_reason(reason: Reason, placed: Int, records: [Record], at: Int) -> Bo
       and deaths + culls > alive
     :not_next_day(previous) =>
       at > 0 and previous == records[at - 1].date and not is_next_day(records, at)
+    :none_to_weigh => is_next_day(records, at)
+      and records[at].deaths + records[at].culls == 0
+      and alive_after(placed, records[..at]) == 0
+      and records[at].weights.size > 0
     :too_far_apart(heaviest, lightest) => is_next_day(records, at)
       and records[at].deaths + records[at].culls <= alive_after(placed, records[..at])
+      and alive_after(placed, records[..at]) > 0
       and records[at].weights.has(heaviest)
       and records[at].weights.has(lightest)
       and records[at].weights.all(weight => lightest <= weight <= heaviest)
@@ -132,6 +148,10 @@ pub fn count(placed: Birds, records: [Record]) -> List<Count> {
         date: record.date,
         reason: :too_many_lost(record.deaths, record.culls, alive),
       }
+    }
+
+    if alive == 0 and not record.weights.is_empty() {
+      fail Rejected { date: record.date, reason: :none_to_weigh }
     }
 
     if record.weights.max() is some(heaviest)

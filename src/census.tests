@@ -60,4 +60,12 @@ test "a wrong date and too many losses both come before weights that are too far
   expect rejection(10, [day(1, culls: 11, weights: [5, 50])])?.reason == :too_many_lost(0, 11, 10)
 }
 
+test "no birds to weigh comes after the date and the losses, and before weights too far apart" {
+  emptied = day(1, culls: 10)
+  expect rejection(10, [emptied, day(3, weights: [5, 50])])?.reason == :not_next_day(date(1))
+  expect rejection(10, [emptied, day(2, deaths: 1, weights: [5, 50])])?.reason
+    == :too_many_lost(1, 0, 0)
+  expect rejection(10, [emptied, day(2, weights: [5, 50])])?.reason == :none_to_weigh
+}
+
 expect count(10, []) == []

@@ -37,6 +37,7 @@ pub spec fn are_estimates(weights: [Weight], start: Weight, averages: [Weight?])
 pub fn estimate(start: Weight, averages: [Weight?]) -> List<Weight> {
   claim result.size <= averages.size
   claim are_estimates(result, start, averages)
+  claim result.size == 0 or averages[result.size - 1] is not none
 
   // Estimating invents no growth.
   spec never_above = every average in averages { (average else start) <= start }

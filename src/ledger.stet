@@ -116,6 +116,12 @@ pub fn build(setup: Setup, records: [Record]) -> List<Entry> {
     }
   }
 
+  // The weights end on a day that had a sample, so that day and all before it began with birds.
+  prove every at in 0..weights.size { alive_after(setup.placed, records[..at]) > 0 } by {
+    prove is_possible(setup.placed, records, weights.size - 1)
+    census.alive_never_rises(setup.placed, records, at, weights.size - 1)
+  }
+
   // These are the weights that the claim about the totals says exist.
   prove has_totals(entries, setup, records, weights)
   prove if never_grew(setup, records) { totals.all(day => day.ratio_thousandths is none) } by {

@@ -79,9 +79,15 @@ test "days follow each other across a leap day, a year's end and the last date t
 }
 
 test "a sample may be larger than the flock, and feed counts when no birds are left" {
-  entries = build(setup, [day(1, deaths: 10, feed: 1), day(2, feed: 2, weights: [240, 240, 240])])
+  entries = build(setup, [
+    day(1, deaths: 9, feed: 1),
+    day(2, culls: 1, feed: 2, weights: [240, 240, 240]),
+    day(3, feed: 4),
+  ])
 
-  // All ten were lost at 140 g, halfway to the sample.
+  // Nine were lost at 140 g, halfway to the sample, and the last at 240 g.
   expect entries[1].totals
-    == Totals { feed_grams: 3000, gain_milligrams: 1_000_000, ratio_thousandths: 3000 }
+    == Totals { feed_grams: 3000, gain_milligrams: 1_100_000, ratio_thousandths: 2727 }
+  expect entries[2].totals
+    == Totals { feed_grams: 7000, gain_milligrams: none, ratio_thousandths: none }
 }
