@@ -24,6 +24,13 @@ expect_line 'Bird-days        2985480450 through 2099-12-31'
 expect_line 'Feed conversion  2.447 through 2099-12-31, adjusted for losses'
 expect_line 'Uniformity       50.00% within 10% of the average on 2099-12-31'
 
+# One slip is found at the very end of that sample.
+printf '4313' | cat century.csv - > slip.csv
+status=0
+"$PROGRAM" slip.csv --birds 100000 --weight 40 > out 2>&1 || status=$?
+[ $status -eq 1 ]
+expect_line 'flock: 2099-12-31: the heaviest weight, 43130 g, is more than 8 times the lightest, 4313 g'
+
 most=9223372036854775807
 heaviest=9223372036854775.807
 cat > largest.csv <<END
