@@ -73,8 +73,11 @@ A record is rejected with its date, and no ledger is printed, if:
 
 ## What's proved and what's tested
 Proved, for any records once they've been read:
-- They're rejected exactly when one loses more birds than were alive or isn't for the next day. The
-  rejection has the first such record's date, a reason that's true of it, and the right numbers.
+- They're rejected exactly when one isn't for the next day, loses more birds than were alive, has
+  weights on a day that began with no birds, or has a weight more than 8 times another. The rejection
+  has the first such record's date, the first of those reasons that's true of it, and the right numbers.
+- No day after the last birds are lost has a weight, a gain or an FCR. No usable sample's average is
+  more than 8 times one of its birds, or less than an eighth of one.
 - Each day's living birds are those placed less those lost, and bird-days add up the birds that
   began each day.
 - A sample's average is right to the nearest milligram. An estimate is the nearest milligram to the
