@@ -9,10 +9,12 @@ import ./units { SampleSize, Tolerance, Weight }
 
 // Prints a flock's ledger from its daily records.
 data Options {
-  file: cli.FileOrDash,  // CSV with the columns date,deaths,culls,feed_kg,weights_g, or - for stdin
-  birds: Placed,  // how many birds the flock started with
-  weight: Weight,  // their average weight at the start, in grams
-  within: Tolerance = 10,  // a uniform bird is within this percentage of its sample's average
+  // CSV with the columns date,deaths,culls,feed_kg,weights_g
+  // and optionally shipped,shipped_kg, or - for stdin
+  file: cli.FileOrDash,
+  birds: Placed,                // how many birds the flock started with
+  weight: Weight,               // their average weight at the start, in grams
+  within: Tolerance = 10,       // a uniform bird is within this percentage of its sample's average
   min_sample: SampleSize = 10,  // a sample of fewer birds is too thin to use
 }
 

@@ -3,6 +3,7 @@ import server/scenarios { CommandResult, run_command }
 import ./model
 
 const header = "date,deaths,culls,feed_kg,weights_g\n"
+const load_header = "date,deaths,culls,feed_kg,weights_g,shipped,shipped_kg\n"
 const broilers: [u8] = embed "../examples/broilers.csv"
 const readme: [u8] = embed "../README.md"
 const ten_weights = "53 55 60 60 60 60 60 60 65 67"
@@ -247,6 +248,44 @@ test "there's no FCR on the day that chicks get back to their starting weight" w
 test "a flock may have no records yet" with scenarios {
   with_records("", () => {
     expect flock("in.csv") == CommandResult { stdout: "There are no daily records yet.\n" }
+  })
+}
+
+// Runs the command on rows that end with a load's two cells.
+fn ship(options: Str, rows: [Text]) -> CommandResult {
+  run_command("- {options}", load_header + rows.join("\n") + "\n")
+}
+
+test "tonnes typed for kilograms are refused, even after an impossible record" with scenarios {
+  rows: List<Text> = ["2027-04-01,{each(0, 25_001)},0,3900,,,", "2027-04-02,0,0,4000,,7000,14.7"]
+  with_records("", () => {
+    expect ship("--birds 25000 --weight 1900", rows) == refused(
+      "2027-04-02 (line 3): shipped_kg should be from 10 g to 200 kg a bird, "
+        + "but has 14.7 kg for 7000 shipped"
+    )
+  })
+}
+
+test "the ledger says nothing of shipping if no bird was shipped" with scenarios {
+  rows: List<Text> = ["2027-03-01,1,0,1.5,,,", "2027-03-02,0,1,1.8,68 72,0,0.0"]
+  with_records("", () => {
+    expect ship("--birds 100 --weight 42 --min-sample 2", rows) == CommandResult {
+      stdout: """
+        Date        Deaths  Culls  Alive  Bird-days  Weighed  Uniformity  Weight g  Feed kg  Gain kg    FCR
+        2027-03-01       1      0     99        100        0         n/a     ~56.0    1.500    1.400  1.071
+        2027-03-02       0      1     98        199        2     100.00%      70.0    3.300    2.786  1.184
+
+        Feed, gain and FCR (feed conversion) are running figures, and gain includes the lost birds'.
+        ~ is estimated between samples. n/a is unavailable: uniformity needs 2 birds weighed that day,
+        weight and gain need such a sample that day or later, and FCR also needs a gain above 1 mg a bird.
+
+        Birds            98 alive of 100, with 1 dead and 1 culled
+        Bird-days        199 through 2027-03-02
+        Feed conversion  1.184 through 2027-03-02, adjusted for losses
+        Uniformity       100.00% within 10% of the average on 2027-03-02
+
+        """,
+    }
   })
 }
 

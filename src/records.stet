@@ -3,50 +3,71 @@
 import csv
 import time { Date }
 import unicode
-import ./units { Birds, Feed, Grams, Kilograms, Weight }
+import ./loads { Load, max_bird_grams, min_bird_grams }
+import ./units { Amount, Birds, Grams, Kilograms, Weight }
 
 pub data Record {
   date: Date,
   deaths: Birds,
   culls: Birds,
-  feed: Feed,
+  feed: Amount,
   weights: List<Weight>,  // One for each bird that was weighed that day.
+  load: Load = Load {},
 }
 
 // A case's name is the column's heading.
-pub table Column | expected: Str {
-  date           | "a date such as 2027-03-01"
-  deaths         | "a whole number of birds, 0 or more"
-  culls          | "a whole number of birds, 0 or more"
-  feed_kg        | "a number of kilograms, 0 or more, with up to 3 decimals"
-  weights_g      | "numbers of grams above 0, with up to 3 decimals and spaces between them"
+pub table Column | is_needed: Bool | expected: Str {
+  date           | true            | "a date such as 2027-03-01"
+  deaths         | true            | "a whole number of birds, 0 or more"
+  culls          | true            | "a whole number of birds, 0 or more"
+  feed_kg        | true            | "a number of kilograms, 0 or more, with up to 3 decimals"
+  weights_g      | true            | "numbers of grams above 0, with up to 3 decimals and spaces between them"
+  shipped        | false           | "a whole number of birds, 0 or more"
+  shipped_kg     | false           | "a number of kilograms, 0 or more, with up to 3 decimals"
 }
 
 pub type Unreadable =
   | missing_column(Column)
   | repeated_column(Column)
+  | unpaired_column(found: Column, missing: Column)
   | quoted_record(line: Int)
   | bad_cell(line: Int, date: Date?, column: Column, found: Text)
+  | bad_load(line: Int, date: Date, birds: Birds, weight: Kilograms)
 
 Unreadable is Shown {
   fn text(self) -> Text {
     match self {
       :missing_column(column) => "the header has no {column.name} column, and needs "
-        + Column.all.map(needed => needed.name).join(",")
+        + Column.all.filter(other => other.is_needed).map(needed => needed.name).join(",")
       :repeated_column(column) => "the header has more than one {column.name} column"
+      :unpaired_column(found, missing) =>
+        "the header has a {found.name} column, and needs a {missing.name} column with it"
       :quoted_record(line) => "line {line}: a quote runs on into the next record. "
         + "If it's a ditto or inch mark, remove it. If it's a note, put it on one line"
       :bad_cell(line, date, column, found) => {
         place = if date is some(known) { "{known} (line {line})" } else { "line {line}" }
         "{place}: {column.name} should be {column.expected}, but has \"{found}\""
       }
+      :bad_load(line, date, birds, weight) => {
+        rule = if birds == 0 {
+          "0 when no birds are shipped"
+        } else {
+          "from {min_bird_grams} g to {max_bird_grams / 1000} kg a bird"
+        }
+
+        "{date} (line {line}): shipped_kg should be {rule}, but has "
+          + "{weight.text().without_trailing_zeros()} kg for {birds} shipped"
+      }
     }
   }
 }
 
-// `positions` says where each column is in a row, in the order of `Column.all`.
-type Header { width: Int, positions: List<Int> }
-  claim @positions.size == Column.all.size and every at in @positions { 0 <= at < @width }
+// `positions` says where each column is in a row, if it's there, in the order of `Column.all`.
+type Header { width: Int, positions: List<Int?> }
+  claim @positions.size == Column.all.size
+  claim every position in @positions {
+    if position is some(at) { 0 <= at < @width }
+  }
 
 pub fn parse(text: Str) -> List<Record> {
   strict = csv.repair(text, ',', csv.Leniency { trim_around_quotes: true })
@@ -100,17 +121,23 @@ fn looks_like_record(text: Str) -> Bool {
 }
 
 fn is_date_or_number(text: Str) -> Bool {
-  Date.parse(text) is not none or parse_feed(text) is not none
+  Date.parse(text) is not none or parse_kilograms(text) is not none
 }
 
 fn parse_header(row: [Text]) -> Header {
   names = row.map(heading => unicode.trim(heading).lower_ascii())
-  var positions = List<Int>()
+  var positions = List<Int?>()
   for column in Column.all {
-    position =
-      names.find_where(name => name == column.name) else fail Unreadable.missing_column(column)
+    position = names.find_where(name => name == column.name)
+    if position is none and column.is_needed { fail Unreadable.missing_column(column) }
     if names.count(name => name == column.name) > 1 { fail Unreadable.repeated_column(column) }
     positions.push(position)
+  }
+
+  match (positions[Int(Column.shipped)], positions[Int(Column.shipped_kg)]) {
+    (some(_), none) => fail Unreadable.unpaired_column(:shipped, :shipped_kg)
+    (none, some(_)) => fail Unreadable.unpaired_column(:shipped_kg, :shipped)
+    else => {}
   }
 
   Header { width: row.size, positions }
@@ -120,22 +147,40 @@ fn parse_row(header: Header, row: csv.Reader) -> Record {
   date = Date.parse(cell(header, row, :date)) else fail bad_cell(header, row, :date)
   deaths = parse_birds(cell(header, row, :deaths)) else fail bad_cell(header, row, :deaths)
   culls = parse_birds(cell(header, row, :culls)) else fail bad_cell(header, row, :culls)
-  feed = parse_feed(cell(header, row, :feed_kg)) else fail bad_cell(header, row, :feed_kg)
+  feed = parse_kilograms(cell(header, row, :feed_kg)) else fail bad_cell(header, row, :feed_kg)
   var weights = List<Weight>()
   for word in cell(header, row, :weights_g).words() {
     weight = parse_weight(word) else fail Unreadable.bad_cell(row.line, date, :weights_g, word)
     weights.push(weight)
   }
 
-  Record { date, deaths, culls, feed, weights }
+  Record { date, deaths, culls, feed, weights, load: parse_load(header, row, date) }
+}
+
+fn parse_load(header: Header, row: csv.Reader, date: Date) -> Load {
+  birds = parse_birds(zero_if_empty(cell(header, row, :shipped)))
+    else fail bad_cell(header, row, :shipped)
+  weight = parse_kilograms(zero_if_empty(cell(header, row, :shipped_kg)))
+    else fail bad_cell(header, row, :shipped_kg)
+  if not loads.is_in_range(birds, weight) {
+    fail Unreadable.bad_load(row.line, date, birds, weight)
+  }
+
+  Load { birds, weight }
+}
+
+fn zero_if_empty(text: Str) -> Str {
+  if text.is_empty() { "0" } else { text }
 }
 
 fn parse_birds(text: Str) -> Birds? { Birds.of(try text.to_int()) }
-fn parse_feed(text: Str) -> Feed? { Feed.of(try Kilograms.read(text)) }
+fn parse_kilograms(text: Str) -> Amount? { Amount.of(try Kilograms.read(text)) }
 fn parse_weight(text: Str) -> Weight? { Weight.of(try Grams.read(text)) }
 
+// An optional column that's left out reads as empty.
 fn cell(header: Header, reader: csv.Reader, column: Column) -> Str {
-  unicode.trim(reader.row[header.positions[Int(column)]])
+  position = header.positions[Int(column)] else return ""
+  unicode.trim(reader.row[position])
 }
 
 fn bad_cell(header: Header, row: csv.Reader, column: Column) -> Unreadable {

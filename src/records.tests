@@ -2,6 +2,7 @@ import random
 import ./fixtures { day }
 
 const header = "date,deaths,culls,feed_kg,weights_g\n"
+const load_header = "date,deaths,culls,feed_kg,weights_g,shipped,shipped_kg\n"
 
 // Returns the message with which the text is refused.
 fn refusal(text: Str) -> Text? {
@@ -12,7 +13,8 @@ fn refusal(text: Str) -> Text? {
 test "a record reads back as it was written" (record: Record) {
   weights = record.weights.map(weight => "{weight}").join(" ")
   line = "{record.date},{record.deaths},{record.culls},{record.feed},{weights}"
-  expect parse(header + line) == [record]
+  expect parse(header + line) == [Record { ..record, load: Load {} }]
+  expect parse("{load_header}{line},{record.load.birds},{record.load.weight}") == [record]
 }
 
 // Writes the cells in the given order, with quotes, spaces and blank rows scattered among them.
@@ -35,9 +37,11 @@ fn untidy_row(cells: [Text], order: [Int], edit rng: random.Rng) -> Text {
 }
 
 test "records read back the same from any layout" (records: List<Record>, seed: u64) {
-  var rng = random.new(seed), order = [0, 1, 2, 3, 4, 5, 6]
+  has_loads = each(false, true)
+  var rng = random.new(seed), order = List.filled_by(if has_loads { 9 } else { 7 }, at => at)
   rng.shuffle(edit order)
-  headings: List<Text> = ["Date", "deaths", "CULLS", "feed_kg", "Weights_g", "notes", "notes"]
+  headings = "Date deaths CULLS feed_kg Weights_g notes notes Shipped shipped_KG".words()
+    .map(word => Text(word))
   var text = untidy_row(headings, order, edit rng)
   for record in records {
     cells: List<Text> = [
@@ -48,12 +52,15 @@ test "records read back the same from any layout" (records: List<Record>, seed: 
       record.weights.map(weight => "{weight}").join(" "),
       "hot,\nhumid",
       "7",
+      "{record.load.birds}",
+      "{record.load.weight}",
     ]
 
     text.add(untidy_row(cells, order, edit rng))
   }
 
-  expect parse(text) == records
+  expect parse(text)
+    == records.map(record => if has_loads { record } else { Record { ..record, load: Load {} } })
 }
 
 test "spaces around a cell are ignored, even outside its quotes or if they're no-break spaces" {
@@ -148,14 +155,16 @@ fn careless_line(needed: [Text], order: [Int], edit rng: random.Rng) -> Text {
 }
 
 test "careless records are refused, or else every day is read" (seed: u64) {
+  columns = Column.all.first_items(each(5, 7))
   var rng = random.new(seed)
   for _ in 0..200 {  // Few of these files are valid CSV.
-    var order = List.filled_by(Column.all.size + 1 + rng.below(3), at => at)
+    var order = List.filled_by(columns.size + 1 + rng.below(3), at => at)
     rng.shuffle(edit order)
     dates = List.filled_by(1 + rng.below(3), at => day(at + 1).date)
-    var text = careless_line(Column.all.map(column => Text(column.name)), order, edit rng)
+    var text = careless_line(columns.map(column => Text(column.name)), order, edit rng)
     for date in dates {
-      text.add(careless_line(["{date}", "5", "0", "1.5", ""], order, edit rng))
+      cells: List<Text> = ["{date}", "5", "0", "1.5", "", "2", "4.5"]
+      text.add(careless_line(cells[..columns.size], order, edit rng))
     }
 
     records = parse(text) catch _ { continue }
@@ -213,10 +222,11 @@ test "other columns are ignored, even if they share a heading" {
   expect parse("notes,{other},{header}a,b,2027-03-01,1,0,1,\n") == [day(1, deaths: 1, feed: 1)]
 }
 
-test "a column that's needed can't be given twice" {
+test "a column that's read can't be given twice" {
   column = each(Column.all)
-  expect refusal(" {column.name.upper_ascii()},{header}")
-    == "the header has more than one {column.name} column"
+  expect refusal(
+    " {column.name.upper_ascii()},{if column.is_needed { header } else { load_header }}"
+  ) == "the header has more than one {column.name} column"
 }
 
 test "a missing column is named" {
@@ -252,4 +262,44 @@ test "nothing is assumed for a blank or impossible number" {
 test "a row with a cell too many or too few is refused" {
   row = each("2027-03-01,0,0,1,40,41", "2027-03-01,0,1,40")
   expect parse(header + row) fails csv.ParseError { line: 2, kind: :wrong_cell_count }
+}
+
+test "a load needs both of its columns" {
+  (found, missing) = each(("shipped", "shipped_kg"), ("shipped_kg", "shipped"))
+  expect refusal("{found},{header}")
+    == "the header has a {found} column, and needs a {missing} column with it"
+}
+
+// A file of one day, whose last two cells are these.
+fn with_load(cells: Str) -> Text { "{load_header}2027-03-01,0,0,0,,{cells}\n" }
+
+test "an empty cell of a load means 0" {
+  expect parse(with_load("{each("", " ", "0")},{each("", " ", "0.0")}")) == [day(1)]
+}
+
+test "a load's cells can't be negative, or too fine" {
+  birds = each("-1", "1.5", "x", "9223372036854775808")
+  expect parse(with_load("{birds},2")) fails Unreadable.bad_cell(2, some(_), :shipped, _)
+
+  weight = each("-0.001", "2.0005", "2 kg", "1e30")
+  expect parse(with_load("1,{weight}")) fails Unreadable.bad_cell(2, some(_), :shipped_kg, _)
+}
+
+test "a load may average from exactly 10 g to exactly 200 kg" {
+  expect parse(with_load("7000,70")) == [day(1, shipped: 7000, kg: 70)]
+  expect parse(with_load("7000,1400000")) == [day(1, shipped: 7000, kg: 1_400_000)]
+
+  // The first two would be in range if their averages were rounded to the milligram.
+  cells =
+    each("7000,69.999", "7000,1400000.001", "7000,", "9223372036854775807,9223372036854775.807")
+  expect parse(with_load(cells)) fails Unreadable.bad_load(2, _, _, _)
+}
+
+test "a load that's out of range is refused with its date and line" {
+  expect refusal(with_load("7000,14.7"))
+    == "2027-03-01 (line 2): "
+      + "shipped_kg should be from 10 g to 200 kg a bird, but has 14.7 kg for 7000 shipped"
+  expect refusal(with_load(each("0,0.001", ",0.001")))
+    == "2027-03-01 (line 2): "
+      + "shipped_kg should be 0 when no birds are shipped, but has 0.001 kg for 0 shipped"
 }
