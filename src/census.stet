@@ -15,7 +15,7 @@ pub data Count { alive: Birds, bird_days: i128 }
 pub data Rejected { date: Date, reason: Reason }
 
 pub type Reason =
-  | too_many_lost(deaths: Birds, culls: Birds, alive: Birds)
+  | too_many_gone(deaths: Birds, culls: Birds, shipped: Birds, alive: Birds)
   | not_next_day(previous: Date)
   | none_to_weigh
   | too_far_apart(heaviest: Weight, lightest: Weight)
@@ -23,8 +23,8 @@ pub type Reason =
 Rejected is Shown {
   fn text(self) -> Text {
     match @reason {
-      :too_many_lost(deaths, culls, alive) =>
-        "{@date}: {deaths} dead and {culls} culled is more than the {alive} alive that day"
+      :too_many_gone(deaths, culls, shipped, alive) =>
+        "{@date}: {departures(deaths, culls, shipped)} is more than the {alive} alive that day"
       :not_next_day(previous) =>
         "{@date}: this record follows {previous}, but there must be one for each day, in order"
       :none_to_weigh => "{@date}: this record has weights, but no birds were left to weigh"
@@ -34,12 +34,18 @@ Rejected is Shown {
   }
 }
 
+// Says how birds left the flock, with no word of shipping unless some were shipped.
+pub fn departures(deaths: i128, culls: i128, shipped: i128) -> Text {
+  if shipped == 0 { return "{deaths} dead and {culls} culled" }
+  "{deaths} dead, {culls} culled and {shipped} shipped"
+}
+
 fn in_grams(weight: Weight) -> Text { "{weight.text().without_trailing_zeros()} g" }
 
+spec fn gone(day: Record) -> Int { day.deaths + day.culls + day.load.birds }
+
 // The birds that are left after these days, which is also how many begin the next.
-pub spec fn alive_after(placed: Int, days: [Record]) -> Int {
-  placed - days.sum(day => day.deaths + day.culls)
-}
+pub spec fn alive_after(placed: Int, days: [Record]) -> Int { placed - days.sum(day => gone(day)) }
 
 // A flock never grows in number.
 pub proof fn alive_never_rises(placed: Int, records: [Record], earlier: Int, later: Int) {
@@ -71,31 +77,32 @@ spec fn are_alike(weights: [Weight]) -> Bool {
 // Whether the record at `at` can follow those before it.
 pub spec fn is_possible(placed: Int, records: [Record], at: Int) -> Bool {
   0 <= at < records.size
-    and records[at].deaths + records[at].culls <= alive_after(placed, records[..at])
+    and gone(records[at]) <= alive_after(placed, records[..at])
     and is_next_day(records, at)
     and (records[at].weights.size == 0 or alive_after(placed, records[..at]) > 0)
     and are_alike(records[at].weights)
 }
 
 // Whether `reason` is true of the record at `at`, and has its numbers. A wrong date comes first,
-// since the birds alive on such a day aren't known. Then come too many losses, no birds to weigh
-// and weights that are too far apart.
+// since the birds alive on such a day aren't known. Then come too many birds lost and shipped, no
+// birds to weigh and weights that are too far apart.
 spec fn is_reason(reason: Reason, placed: Int, records: [Record], at: Int) -> Bool {
   if not (0 <= at < records.size) { return false }
   match reason {
-    :too_many_lost(deaths, culls, alive) => is_next_day(records, at)
+    :too_many_gone(deaths, culls, shipped, alive) => is_next_day(records, at)
       and deaths == records[at].deaths
       and culls == records[at].culls
+      and shipped == records[at].load.birds
       and alive == alive_after(placed, records[..at])
-      and deaths + culls > alive
+      and deaths + culls + shipped > alive
     :not_next_day(previous) =>
       at > 0 and previous == records[at - 1].date and not is_next_day(records, at)
     :none_to_weigh => is_next_day(records, at)
-      and records[at].deaths + records[at].culls == 0
+      and gone(records[at]) == 0
       and alive_after(placed, records[..at]) == 0
       and records[at].weights.size > 0
     :too_far_apart(heaviest, lightest) => is_next_day(records, at)
-      and records[at].deaths + records[at].culls <= alive_after(placed, records[..at])
+      and gone(records[at]) <= alive_after(placed, records[..at])
       and alive_after(placed, records[..at]) > 0
       and records[at].weights.has(heaviest)
       and records[at].weights.has(lightest)
@@ -114,7 +121,8 @@ pub spec fn is_first_impossible(placed: Int, records: [Record], rejected: Reject
   }
 }
 
-// Returns a count for each record. A bird counts for the whole of the day on which it's lost.
+// Returns a count for each record. A bird counts for the whole of the day on which it's lost or
+// shipped.
 pub fn count(placed: Birds, records: [Record]) -> List<Count> {
   claim succeeds == every at in 0..records.size { is_possible(placed, records, at) }
   claim if fails Rejected(rejected) { is_first_impossible(placed, records, rejected) }
@@ -142,11 +150,10 @@ pub fn count(placed: Birds, records: [Record]) -> List<Count> {
       fail Rejected { date: record.date, reason: :not_next_day(records[at - 1].date) }
     }
 
-    // Subtracting can't overflow, as adding the deaths to the culls could.
-    if record.culls > alive - record.deaths {
+    if i128(record.deaths) + record.culls + record.load.birds > alive {
       fail Rejected {
         date: record.date,
-        reason: :too_many_lost(record.deaths, record.culls, alive),
+        reason: :too_many_gone(record.deaths, record.culls, record.load.birds, alive),
       }
     }
 
@@ -161,7 +168,7 @@ pub fn count(placed: Birds, records: [Record]) -> List<Count> {
     }
 
     bird_days += alive
-    alive = alive - record.deaths - record.culls
+    alive = alive - record.deaths - record.culls - record.load.birds
     counts.push(Count { alive, bird_days })
   }
 

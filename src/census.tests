@@ -21,7 +21,7 @@ test "the whole flock can be lost, and then adds no bird-days" {
 
 test "deaths and culls together can't exceed the birds that are left" {
   expect rejection(10, [day(1, deaths: 4), day(2, deaths: 4, culls: 3)])
-    == Rejected { date: date(2), reason: :too_many_lost(4, 3, 6) }
+    == Rejected { date: date(2), reason: :too_many_gone(4, 3, 0, 6) }
 }
 
 test "huge losses are rejected and don't overflow" {
@@ -57,15 +57,38 @@ test "a day's weights are never compared with another day's" {
 
 test "a wrong date and too many losses both come before weights that are too far apart" {
   expect rejection(10, [day(1), day(3, weights: [5, 50])])?.reason == :not_next_day(date(1))
-  expect rejection(10, [day(1, culls: 11, weights: [5, 50])])?.reason == :too_many_lost(0, 11, 10)
+  expect rejection(10, [day(1, culls: 11, weights: [5, 50])])?.reason
+    == :too_many_gone(0, 11, 0, 10)
 }
 
 test "no birds to weigh comes after the date and the losses, and before weights too far apart" {
   emptied = day(1, culls: 10)
   expect rejection(10, [emptied, day(3, weights: [5, 50])])?.reason == :not_next_day(date(1))
   expect rejection(10, [emptied, day(2, deaths: 1, weights: [5, 50])])?.reason
-    == :too_many_lost(1, 0, 0)
+    == :too_many_gone(1, 0, 0, 0)
   expect rejection(10, [emptied, day(2, weights: [5, 50])])?.reason == :none_to_weigh
+}
+
+test "a shipped bird counts on its last day and not after, and shipping can empty the house" {
+  records = [day(1, deaths: 1, shipped: 3, kg: 6), day(2, culls: 1, shipped: 5, kg: 11), day(3)]
+  expect count(10, records) == [
+    Count { alive: 6, bird_days: 10 },
+    Count { alive: 0, bird_days: 16 },
+    Count { alive: 0, bird_days: 16 },
+  ]
+}
+
+test "too many shipped ranks as too many lost does" {
+  emptied = day(1, shipped: 10, kg: 20)
+  expect rejection(10, [emptied, day(3, shipped: 1, kg: 2)])?.reason == :not_next_day(date(1))
+  expect rejection(10, [emptied, day(2, weights: [5, 50], shipped: 1, kg: 2)])?.reason
+    == :too_many_gone(0, 0, 1, 0)
+}
+
+test "a huge load on top of huge losses is rejected and doesn't overflow" {
+  most = Int.max_value()
+  huge = day(1, deaths: most, culls: most, shipped: 100_000_000_000_000, kg: 1_000_000_000_000)
+  expect count(most, [huge]) fails Rejected { .. }
 }
 
 expect count(10, []) == []

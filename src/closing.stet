@@ -12,6 +12,7 @@ pub data Closing {
   alive: Birds,
   deaths: i128,
   culls: i128,
+  shipped: i128,
   bird_days: i128,
   sampled: SampledDay?,  // None if every sample is too thin.
 }
@@ -28,7 +29,8 @@ spec fn is_closing_count(closing: Closing, placed: Int, records: [Record]) -> Bo
     and closing.date == records[records.size - 1].date
     and closing.deaths == records.sum(record => record.deaths)
     and closing.culls == records.sum(record => record.culls)
-    and closing.alive + closing.deaths + closing.culls == placed
+    and closing.shipped == records.sum(record => record.load.birds)
+    and closing.alive + closing.deaths + closing.culls + closing.shipped == placed
     and closing.bird_days == bird_days_in(placed, records)
 }
 
@@ -53,6 +55,7 @@ pub fn summarize(entries: [Entry]) -> Closing? {
     alive: last.count.alive,
     deaths: entries.sum(entry => i128(entry.record.deaths)),
     culls: entries.sum(entry => i128(entry.record.culls)),
+    shipped: entries.sum(entry => i128(entry.record.load.birds)),
     bird_days: last.count.bird_days,
     sampled: latest_sampled(entries),
   }

@@ -16,7 +16,7 @@ test "the counts go through the last day, and the other figures through the last
   // One bird gained 100 g and nine gained 200 g, on 3 kg of feed.
   sampled = SampledDay { date: date(2), uniformity: 33.33, ratio_thousandths: 1579 }
   expect closing_of(records)
-    == Closing { date: date(3), alive: 3, deaths: 3, culls: 4, bird_days: 27, sampled }
+    == Closing { date: date(3), alive: 3, deaths: 3, culls: 4, shipped: 0, bird_days: 27, sampled }
 }
 
 test "an earlier ratio doesn't stand in for a day with no gain" {

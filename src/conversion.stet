@@ -1,4 +1,4 @@
-// Feed conversion, with credit for what the lost birds gained.
+// Feed conversion, with credit for what the lost and the shipped birds gained.
 import ./census { Count, alive_after, max_days }
 import ./records { Record }
 import ./units { Birds, Weight, is_rounded }
@@ -19,6 +19,9 @@ spec fn lost_weight(records: [Record], weights: [Weight], days: Int) -> Int {
   lost_weight(records, weights, days - 1) + lost * weights[days - 1].units
 }
 
+// What the scale said of the birds that were shipped on these days, in milligrams.
+spec fn shipped_weight(days: [Record]) -> Int { 1000 * days.sum(day => day.load.weight.units) }
+
 spec fn is_ratio(ratio: i128?, feed_grams: Int, gain_milligrams: Int, placed: Int) -> Bool {
   match ratio {
     some(thousandths) =>
@@ -27,7 +30,8 @@ spec fn is_ratio(ratio: i128?, feed_grams: Int, gain_milligrams: Int, placed: In
   }
 }
 
-// The gain is what the living birds weigh and the lost ones weighed, less what was placed.
+// The gain is what the living birds weigh and the lost and shipped ones weighed, less what was
+// placed.
 pub spec fn are_totals(
   totals: Totals,
   placed: Int,
@@ -43,8 +47,9 @@ pub spec fn are_totals(
   }
 
   living_weight = alive_after(placed, records[..at + 1]) * weights[at].units
+  gone_weight = lost_weight(records, weights, at + 1) + shipped_weight(records[..at + 1])
   totals.gain_milligrams is some(gain)
-    and gain == living_weight + lost_weight(records, weights, at + 1) - placed * start.units
+    and gain == living_weight + gone_weight - placed * start.units
     and is_ratio(totals.ratio_thousandths, totals.feed_grams, gain, placed)
 }
 
@@ -62,24 +67,26 @@ pub fn running_totals(
   claim result.size == records.size
   claim every at, totals in result { are_totals(totals, placed, start, records, weights, at) }
 
-  var days = List<Totals>(), feed_grams: i128 = 0, lost_milligrams: i128 = 0
+  var days = List<Totals>(), feed_grams: i128 = 0, gone_milligrams: i128 = 0
   for at, record in records {
     invariant days.size == at and feed_grams == records[..at].sum(day => day.feed.units)
-    invariant at > weights.size or lost_milligrams == lost_weight(records, weights, at)
+    invariant at > weights.size
+      or gone_milligrams == lost_weight(records, weights, at) + shipped_weight(records[..at])
     invariant 0 <= feed_grams <= at * max_units
-    invariant 0 <= lost_milligrams <= (placed - alive_after(placed, records[..at])) * max_units
+    invariant 0 <= gone_milligrams <= (placed - alive_after(placed, records[..at])) * max_units
 
-    prove counts[at].alive == alive_after(placed, records[..at]) - record.deaths - record.culls
+    spec lost = record.deaths + record.culls
+    prove counts[at].alive == alive_after(placed, records[..at]) - lost - record.load.birds
     feed_grams += record.feed.units
     weight = weights.get(at) else {
       days.push(Totals { feed_grams, gain_milligrams: none, ratio_thousandths: none })
       continue
     }
 
-    spec lost = record.deaths + record.culls
     prove 0 <= lost * weight.units <= lost * max_units
-    lost_milligrams += (i128(record.deaths) + record.culls) * weight.units
-    gain = i128(counts[at].alive) * weight.units + lost_milligrams - i128(placed) * start.units
+    gone_milligrams += (i128(record.deaths) + record.culls) * weight.units
+    gone_milligrams += i128(record.load.weight.units) * 1000
+    gain = i128(counts[at].alive) * weight.units + gone_milligrams - i128(placed) * start.units
     days.push(Totals {
       feed_grams,
       gain_milligrams: gain,
@@ -100,7 +107,8 @@ fn ratio(feed_grams: i128, gain_milligrams: i128, placed: Birds) -> i128? {
   (feed_grams * 1_000_000).div_round(gain_milligrams, :half_up)
 }
 
-// A flock that never outweighed its start is never shown a ratio, however many birds it lost.
+// A flock that never outweighed its start, on the scale or off it, is never shown a ratio, however
+// many birds it lost.
 pub proof fn no_ratio_without_growth(
   totals: Totals,
   placed: Birds,
@@ -112,12 +120,13 @@ pub proof fn no_ratio_without_growth(
   require are_totals(totals, placed, start, records, weights, at)
   require alive_after(placed, records[..at + 1]) >= 0
   require every weight in weights { weight <= start }
+  require every record in records { record.load.is_no_heavier(start) }
   claim totals.ratio_thousandths is none
 
-  if at < weights.size { bound_lost_weight(placed, start, records, weights, at + 1) }
+  if at < weights.size { bound_gone_weight(placed, start, records, weights, at + 1) }
 }
 
-// Losing birds that had grown never takes away from what the survivors gained.
+// Losing or shipping birds that had grown never takes away from what the survivors gained.
 pub proof fn losses_cost_no_gain(
   totals: Totals,
   placed: Birds,
@@ -128,13 +137,14 @@ pub proof fn losses_cost_no_gain(
 ) {
   require are_totals(totals, placed, start, records, weights, at) and at < weights.size
   require every weight in weights { weight >= start }
+  require every record in records { record.load.is_no_lighter(start) }
   claim totals.gain_milligrams is some(gain)
     and gain >= alive_after(placed, records[..at + 1]) * (weights[at].units - start.units)
 
-  bound_lost_weight(placed, start, records, weights, at + 1)
+  bound_gone_weight(placed, start, records, weights, at + 1)
 }
 
-proof fn bound_lost_weight(
+proof fn bound_gone_weight(
   placed: Int,
   start: Weight,
   records: [Record],
@@ -144,13 +154,16 @@ proof fn bound_lost_weight(
   require 0 <= days <= min(records.size, weights.size)
 
   spec when_placed = (placed - alive_after(placed, records[..days])) * start.units
-  claim if weights.all(weight => weight <= start) {
-    lost_weight(records, weights, days) <= when_placed
+  spec when_gone = lost_weight(records, weights, days) + shipped_weight(records[..days])
+  claim if weights.all(weight => weight <= start)
+      and records.all(record => record.load.is_no_heavier(start)) {
+    when_gone <= when_placed
   }
 
-  claim if weights.all(weight => weight >= start) {
-    lost_weight(records, weights, days) >= when_placed
+  claim if weights.all(weight => weight >= start)
+      and records.all(record => record.load.is_no_lighter(start)) {
+    when_gone >= when_placed
   }
 
-  if days > 0 { bound_lost_weight(placed, start, records, weights, days - 1) }
+  if days > 0 { bound_gone_weight(placed, start, records, weights, days - 1) }
 }

@@ -1,5 +1,6 @@
 import ./census
 import ./fixtures { day }
+import ./units { Grams }
 
 // The last day's totals for a flock of 10 birds of 100 g.
 fn final_totals(records: [Record], weights: [Weight]) -> Totals {
@@ -40,4 +41,13 @@ test "a ratio needs a gain of more than a milligram for each bird that was place
 test "a day with no weight has its feed, but no gain or ratio" {
   expect final_totals([day(1, feed: 1), day(2, feed: 2)], [200])
     == Totals { feed_grams: 3000, gain_milligrams: none, ratio_thousandths: none }
+}
+
+test "a load counts at its kilograms from its day on, whatever the flock weighs" (later: u16) {
+  // One bird gains 650 g on the scale, and the other nine 100 g by the first day.
+  first = day(1, shipped: 1, kg: 0.75)
+  expect final_totals([first], [200]).gain_milligrams == 1_550_000
+
+  grown = Weight(Grams.units(100_000 + Int(later)))
+  expect final_totals([first, day(2)], [200, grown]).gain_milligrams == 650_000 + 9 * i128(later)
 }

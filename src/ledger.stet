@@ -44,8 +44,9 @@ spec fn has_totals(entries: [Entry], setup: Setup, records: [Record], weights: [
 
 spec fn never_grew(setup: Setup, records: [Record]) -> Bool {
   every record in records {
-    record.weights.size < setup.min_sample
-      or record.weights.all(weight => weight <= setup.start_weight)
+    record.load.is_no_heavier(setup.start_weight)
+      and (record.weights.size < setup.min_sample
+        or record.weights.all(weight => weight <= setup.start_weight))
   }
 }
 
@@ -77,7 +78,8 @@ pub fn build(setup: Setup, records: [Record]) -> List<Entry> {
     any weights: List<Weight> { has_totals(result, setup, records, weights) }
   }
 
-  // If no bird in a usable sample outweighed the start, no day has a ratio, whatever was lost.
+  // If no bird in a usable sample and no load's average outweighed the start, no day has a ratio,
+  // whatever was lost.
   claim if succeeds and never_grew(setup, records) {
     every entry in result { entry.totals.ratio_thousandths is none }
   }

@@ -289,9 +289,25 @@ test "the ledger says nothing of shipping if no bird was shipped" with scenarios
   })
 }
 
+test "a day can't lose and ship more birds than it had" with scenarios {
+  with_records("", () => {
+    expect ship("--birds 100 --weight 1900", [
+      "2027-04-01,0,0,16,,40,80", "2027-04-02,2,1,10,,58,121.8",
+    ]) == refused("2027-04-02: 2 dead, 1 culled and 58 shipped is more than the 60 alive that day")
+  })
+}
+
+test "weights are rejected once the last birds have been shipped" with scenarios {
+  with_records("", () => {
+    expect ship("--birds 100 --weight 1900", [
+      "2027-04-01,0,0,16,,100,200", "2027-04-02,0,0,0,2000,,",
+    ]) == refused("2027-04-02: this record has weights, but no birds were left to weigh")
+  })
+}
+
 fn expect_as_modeled(drawn: model.Flock) {
-  with_records(drawn.csv_rows(), () => {
-    printed = run_command("in.csv {drawn.options()}")
+  with_records("", () => {
+    printed = run_command("- {drawn.options()}", drawn.csv())
     match drawn.outcome() {
       :empty => expect printed == CommandResult { stdout: "There are no daily records yet.\n" }
       :rejected(message) => expect printed == refused(message)
@@ -308,11 +324,16 @@ fn expect_as_modeled(drawn: model.Flock) {
 
 test "all that's printed matches a model that follows each bird" (drawn: model.Flock)
     with scenarios {
-  expect_as_modeled(drawn)
+  expect_as_modeled(each(drawn.unshipped(), drawn))
 }
 
 test "the model is matched too when no weights are rejected" (drawn: model.Flock) with scenarios {
-  expect_as_modeled(drawn.weighed_with_care())
+  expect_as_modeled(drawn.unshipped().weighed_with_care())
+}
+
+test "the model is matched through thinnings and a final catch" (drawn: model.Flock)
+    with scenarios {
+  expect_as_modeled(drawn.counted_with_care(has_final_catch: each(false, true)).weighed_with_care())
 }
 
 test "damaged records are read or refused, and never cause a panic" (position: u16, new_byte: u8?)

@@ -15,7 +15,13 @@ type Reading = grams_over(Offset) | milligrams_over(Offset) | band_edge(Bool) | 
 type Meal = grams(u8) | kilograms(u16, Thousandths) | any_grams(Positive)
 type Band = percent(Whole) | hundredths(Whole, Whole) | unstated
 
-data Day { deaths: Few, culls: Few, feed: Meal, weights: List<Reading> }
+type Crate = Int where 0 <= it <= 60
+
+// The spare grams leave an average that has to be rounded.
+data Truck { birds: Crate, average: Reading, spare_grams: Few }
+data Day { deaths: Few, culls: Few, feed: Meal, weights: List<Reading>, truck: Truck? }
+
+type Fate = housed | lost(day: Int) | shipped(day: Int)
 
 pub data Flock {
   placed: SmallFlock,
@@ -37,12 +43,21 @@ pub fn Flock.options(self) -> Text {
   options
 }
 
-pub fn Flock.csv_rows(self) -> Text {
-  var rows = ""
+pub fn Flock.csv(self) -> Text {
+  has_trucks = @days.any(day => day.truck is not none)
+  var rows =
+    "date,deaths,culls,feed_kg,weights_g{if has_trucks { ",shipped,shipped_kg" } else { "" }}\n"
   for at, day in @days {
     feed = short(decimal(grams(day.feed), 1000, 3))
     weights = @weighed(at + 1).map(weight => short(decimal(weight, 1000, 3))).join(" ")
-    rows.add("{date(@day_number(at + 1))},{day.deaths},{day.culls},{feed},{weights}\n")
+    rows.add("{date(@day_number(at + 1))},{day.deaths},{day.culls},{feed},{weights}")
+    if day.truck is not none {
+      rows.add(",{day.shipped()},{short(decimal(@shipped_grams(at + 1), 1000, 3))}")
+    } else if has_trucks {
+      rows.add(",,")
+    }
+
+    rows.add("\n")
   }
 
   rows
@@ -52,8 +67,8 @@ pub fn Flock.csv_rows(self) -> Text {
 pub fn Flock.weighed_with_care(self) -> Flock {
   var days = List<Day>()
   for at, day in @days {
-    lost = @days[..at].sum(earlier => earlier.deaths + earlier.culls)
-    weights: List<i128> = if lost < @placed { @weighed(at + 1) } else { [] }
+    gone = @days[..at].sum(earlier => earlier.deaths + earlier.culls + earlier.shipped())
+    weights: List<i128> = if gone < @placed { @weighed(at + 1) } else { [] }
     runt = ((weights.max() else 0) + 7) / 8
     days.push(Day { ..day, weights: weights.map(weight => :milligrams(Int(max(weight, runt)))) })
   }
@@ -61,12 +76,34 @@ pub fn Flock.weighed_with_care(self) -> Flock {
   Flock { ..self, days }
 }
 
+pub fn Flock.unshipped(self) -> Flock {
+  Flock { ..self, days: @days.map(day => Day { ..day, truck: none }) }
+}
+
+// The same flock, in which no day loses and ships too many. In a final catch, the last day ships
+// all that are left.
+pub fn Flock.counted_with_care(self, has_final_catch: Bool) -> Flock {
+  var days = List<Day>(), left: Int = @placed
+  for at, day in @days {
+    deaths = min(day.deaths, left)
+    culls = min(day.culls, left - deaths)
+    left -= deaths + culls
+    is_final = has_final_catch and at == @days.size - 1
+    birds = if is_final { left } else { day.shipped() % (left + 1) }
+    left -= birds
+    truck = day.truck else Truck { birds: 0, average: :grams_over(30), spare_grams: 1 }
+    days.push(Day { ..day, deaths, culls, truck: Truck { ..truck, birds } })
+  }
+
+  Flock { ..self, days }
+}
+
 pub fn Flock.outcome(self) -> Outcome {
   if @days.is_empty() { return :empty }
-  var lost_on = List<Int?>(), rows = List<Text>(), dead = 0, culled = 0, alive = 0, bird_days = 0
+  var fates = List.filled(@placed, Fate.housed), rows = List<Text>()
+  var dead = 0, culled = 0, alive = 0, bird_days = 0
   var conversion = "unavailable: no sample has {@min_sample()} birds or more (see --min-sample)"
   var evenness = conversion
-  for _ in 0..@placed { lost_on.push(none) }
   for at, day in @days {
     today = at + 1
     dated = date(@day_number(today))
@@ -77,13 +114,14 @@ pub fn Flock.outcome(self) -> Outcome {
       )
     }
 
-    at_dawn = lost_on.count(lost => lost is none)
-    for turn in 0..day.deaths + day.culls {
-      bird = lost_on.find_where(lost => lost is none) else return :rejected(
-        "{dated}: {day.deaths} dead and {day.culls} culled is more than the {at_dawn} alive that day"
+    at_dawn = fates.count(fate => fate is :housed)
+    for turn in 0..day.deaths + day.culls + day.shipped() {
+      bird = fates.find(:housed) else return :rejected(
+        "{dated}: {tally(day.deaths, day.culls, day.shipped())} is more than the {at_dawn} alive that day"
       )
-      lost_on[bird] = today
-      if turn < day.deaths { dead += 1 } else { culled += 1 }
+      is_lost = turn < day.deaths + day.culls
+      fates[bird] = if is_lost { :lost(today) } else { :shipped(today) }
+      if turn < day.deaths { dead += 1 } else if is_lost { culled += 1 }
     }
 
     if at_dawn == 0 and not day.weights.is_empty() {
@@ -97,17 +135,18 @@ pub fn Flock.outcome(self) -> Outcome {
       )
     }
 
-    alive = lost_on.count(lost => lost is none)
-    bird_days = lost_on.sum(lost => lost else today)
+    alive = fates.count(fate => fate is :housed)
+    bird_days = fates.sum(fate => fate.last_day(today))
     feed = @days[..today].sum(each_day => grams(each_day.feed))
     is_sampled = @measured(today) is not none
     var weight = "n/a", gain = "n/a", ratio = "n/a", share = "n/a"
     if @milligrams(today) is some(estimate) {
       weight = (if is_sampled { "" } else { "~" }) + decimal(estimate, 1000, 1)
-      gained = lost_on.sum(lost => {
-        (@milligrams(lost else today) else panic("it's no later than today")) - @start_milligrams()
+      unshipped = fates.filter(fate => fate is not :shipped(_)).sum(fate => {
+        @milligrams(fate.last_day(today)) else panic("it's no later than today")
       })
 
+      gained = unshipped + 1000 * @shipped_grams_through(today) - @placed * @start_milligrams()
       gain = decimal(gained, 1_000_000, 3)
       if gained > @placed { ratio = decimal(feed * 1000, gained, 3) }
     }
@@ -123,18 +162,37 @@ pub fn Flock.outcome(self) -> Outcome {
       }
     }
 
-    counts = "{day.deaths} {day.culls} {alive} {bird_days} {day.weights.size}"
+    load = if @has_shipped() { " {day.shipped()}" } else { "" }
+    counts = "{day.deaths} {day.culls}{load} {alive} {bird_days} {day.weights.size}"
     rows.push("{dated} {counts} {share} {weight} {decimal(feed, 1000, 3)} {gain} {ratio}")
   }
 
+  shipped = fates.count(fate => fate is :shipped(_))
   :ledger(rows, [
-    "Birds            {alive} alive of {@placed}, with {dead} dead and {culled} culled",
+    "Birds            {alive} alive of {@placed}, with {tally(dead, culled, shipped)}",
     "Bird-days        {bird_days} through {date(@day_number(@days.size))}",
     "Feed conversion  {conversion}",
     "Uniformity       {evenness}",
   ])
 }
 
+fn tally(dead: Int, culled: Int, shipped: Int) -> Text {
+  if shipped > 0 {
+    "{dead} dead, {culled} culled and {shipped} shipped"
+  } else {
+    "{dead} dead and {culled} culled"
+  }
+}
+
+fn Fate.last_day(self, today: Int) -> Int {
+  match self {
+    :housed => today
+    :lost(day) | :shipped(day) => day
+  }
+}
+
+fn Day.shipped(self) -> Int { @truck?.birds else 0 }
+pub fn Flock.has_shipped(self) -> Bool { @days.any(day => day.shipped() > 0) }
 pub fn Flock.min_sample(self) -> Int { @smallest else 10 }
 fn Flock.start_milligrams(self) -> i128 { max(i128(@start.0) * 1000 + @start.1, 1) }
 fn Flock.percent_text(self) -> Text { short(decimal(@hundredths(), 100, 2)) }
@@ -162,14 +220,29 @@ fn grams(meal: Meal) -> i128 {
 
 // The milligrams of each bird that was weighed that day.
 fn Flock.weighed(self, day: Int) -> List<i128> {
+  @days[day - 1].weights.map(reading => @read(reading))
+}
+
+fn Flock.read(self, reading: Reading) -> i128 {
   start = @start_milligrams()
   reach = start * @hundredths() / 10_000
-  @days[day - 1].weights.map(reading => max(1, match reading {
+  max(1, match reading {
     :grams_over(offset) => start + offset * 1000
     :milligrams_over(offset) => start + offset
     :band_edge(is_upper) => if is_upper { start + reach } else { start - reach }
     :milligrams(weight) => i128(weight)
-  }))
+  })
+}
+
+// A load that would be refused is moved to the nearest end of the range.
+fn Flock.shipped_grams(self, day: Int) -> i128 {
+  truck = @days[day - 1].truck else return 0
+  drawn = truck.birds * @read(truck.average) / 1000 + truck.spare_grams
+  min(max(drawn, i128(truck.birds) * 10), i128(truck.birds) * 200_000)
+}
+
+fn Flock.shipped_grams_through(self, day: Int) -> i128 {
+  List.filled_by(day, at => @shipped_grams(at + 1)).sum()
 }
 
 fn Flock.measured(self, day: Int) -> i128? {

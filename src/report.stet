@@ -1,5 +1,6 @@
 // Lays the ledger out for a terminal.
 import unicode
+import ./census
 import ./closing { Closing, SampledDay }
 import ./ledger { Entry, Setup }
 import ./units { is_rounded }
@@ -10,6 +11,7 @@ table Column | heading: Str | alignment: unicode.Align {
   date       | "Date"       | :left
   deaths     | "Deaths"     | :right
   culls      | "Culls"      | :right
+  shipped    | "Shipped"    | :right
   alive      | "Alive"      | :right
   bird_days  | "Bird-days"  | :right
   weighed    | "Weighed"    | :right
@@ -22,13 +24,16 @@ table Column | heading: Str | alignment: unicode.Align {
 
 pub fn render(setup: Setup, entries: [Entry]) -> Text {
   flock = closing.summarize(entries) else return "There are no daily records yet.\n"
-  [daily_table(entries), key(setup), summary(setup, flock)].join("\n")
+  [daily_table(entries, has_shipped: flock.shipped > 0), key(setup), summary(setup, flock)].join(
+    "\n"
+  )
 }
 
-fn daily_table(entries: [Entry]) -> Text {
-  var rows: List<List<Text>> = [Column.all.map(column => Text(column.heading))]
-  for entry in entries { rows.push(Column.all.map(column => cell(entry, column))) }
-  unicode.format_table(rows, Column.all.map(column => column.alignment))
+fn daily_table(entries: [Entry], has_shipped: Bool) -> Text {
+  columns = Column.all.filter(column => has_shipped or column != :shipped)
+  var rows: List<List<Text>> = [columns.map(column => Text(column.heading))]
+  for entry in entries { rows.push(columns.map(column => cell(entry, column))) }
+  unicode.format_table(rows, columns.map(column => column.alignment))
 }
 
 fn cell(entry: Entry, column: Column) -> Text {
@@ -37,13 +42,14 @@ fn cell(entry: Entry, column: Column) -> Text {
     :weight => entry.weight is none
     :gain => entry.totals.gain_milligrams is none
     :conversion => entry.totals.ratio_thousandths is none
-    :date | :deaths | :culls | :alive | :bird_days | :weighed | :feed => false
+    :date | :deaths | :culls | :shipped | :alive | :bird_days | :weighed | :feed => false
   }
 
   match column {
     :date => "{entry.record.date}"
     :deaths => "{entry.record.deaths}"
     :culls => "{entry.record.culls}"
+    :shipped => "{entry.record.load.birds}"
     :alive => "{entry.count.alive}"
     :bird_days => "{entry.count.bird_days}"
     :weighed => "{entry.record.weights.size}"
@@ -69,7 +75,7 @@ fn key(setup: Setup) -> Text {
 
 fn summary(setup: Setup, flock: Closing) -> Text {
   """
-    Birds            {flock.alive} alive of {setup.placed}, with {flock.deaths} dead and {flock.culls} culled
+    Birds            {flock.alive} alive of {setup.placed}, with {census.departures(flock.deaths, flock.culls, flock.shipped)}
     Bird-days        {flock.bird_days} through {flock.date}
     Feed conversion  {closing_conversion(setup, flock.sampled)}
     Uniformity       {closing_uniformity(setup, flock.sampled)}
