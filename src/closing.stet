@@ -1,7 +1,7 @@
 // Chooses the figures for the summary that closes the ledger.
 import time { Date }
 import ./census { bird_days_in }
-import ./ledger { Entry, Setup, has_counts, has_sample }
+import ./ledger { Entry, Setup, has_counts, has_measured, has_sample }
 import ./records { Record }
 import ./sample { is_uniformity }
 import ./units { Birds, Percent }
@@ -14,15 +14,18 @@ pub data Closing {
   culls: i128,
   shipped: i128,
   bird_days: i128,
-  sampled: SampledDay?,  // None if every sample is too thin.
+  measured: MeasuredDay?,  // None if every sample and every load is too small.
+  sampled: SampledDay?,    // None if every sample is too thin.
 }
 
-// The figures that need a weight, which are those of the latest usable sample.
-pub data SampledDay {
+// The latest day with a measured weight.
+pub data MeasuredDay {
   date: Date,
-  uniformity: Percent,
   ratio_thousandths: i128?,  // None if there's no gain through that day.
 }
+
+// The latest day with a usable sample.
+pub data SampledDay { date: Date, uniformity: Percent }
 
 spec fn is_closing_count(closing: Closing, placed: Int, records: [Record]) -> Bool {
   records.size > 0
@@ -34,13 +37,26 @@ spec fn is_closing_count(closing: Closing, placed: Int, records: [Record]) -> Bo
     and closing.bird_days == bird_days_in(placed, records)
 }
 
+spec fn gives_weight(record: Record, setup: Setup) -> Bool {
+  record.weights.size >= setup.min_sample or record.load.birds >= setup.min_sample
+}
+
+spec fn is_latest_measured(measured: MeasuredDay?, setup: Setup, entries: [Entry]) -> Bool {
+  day = measured else return every entry in entries { not gives_weight(entry.record, setup) }
+  any at in 0..entries.size {
+    gives_weight(entries[at].record, setup)
+      and day.date == entries[at].record.date
+      and day.ratio_thousandths == entries[at].totals.ratio_thousandths
+      and every later in at + 1..entries.size { not gives_weight(entries[later].record, setup) }
+  }
+}
+
 spec fn is_latest_sampled(sampled: SampledDay?, setup: Setup, entries: [Entry]) -> Bool {
   day = sampled else return every entry in entries { entry.record.weights.size < setup.min_sample }
   any at in 0..entries.size {
     entries[at].record.weights.size >= setup.min_sample
       and day.date == entries[at].record.date
       and is_uniformity(day.uniformity, entries[at].record.weights, setup.tolerance)
-      and day.ratio_thousandths == entries[at].totals.ratio_thousandths
       and every later in at + 1..entries.size {
         entries[later].record.weights.size < setup.min_sample
       }
@@ -57,26 +73,29 @@ pub fn summarize(entries: [Entry]) -> Closing? {
     culls: entries.sum(entry => i128(entry.record.culls)),
     shipped: entries.sum(entry => i128(entry.record.load.birds)),
     bird_days: last.count.bird_days,
+    measured: latest_measured(entries),
     sampled: latest_sampled(entries),
   }
 }
 
+fn latest_measured(entries: [Entry]) -> MeasuredDay? {
+  entry = try entries.last_where(candidate => candidate.measured is not none)
+  MeasuredDay { date: entry.record.date, ratio_thousandths: entry.totals.ratio_thousandths }
+}
+
 fn latest_sampled(entries: [Entry]) -> SampledDay? {
   entry = try entries.last_where(candidate => candidate.sample is not none)
-  SampledDay {
-    date: entry.record.date,
-    uniformity: (try entry.sample).uniformity,
-    ratio_thousandths: entry.totals.ratio_thousandths,
-  }
+  SampledDay { date: entry.record.date, uniformity: (try entry.sample).uniformity }
 }
 
 // The summary of any ledger agrees with its records. `ledger.build` claims what this requires.
 pub proof fn agrees_with_records(setup: Setup, records: [Record], entries: [Entry]) {
   require has_counts(entries, setup, records)
-  require every entry in entries { has_sample(entry, setup) }
+  require every entry in entries { has_sample(entry, setup) and has_measured(entry, setup) }
   claim (summarize(entries) is none) == (records.size == 0)
   claim if summarize(entries) is some(closing) { is_closing_count(closing, setup.placed, records) }
   claim if summarize(entries) is some(closing) {
-    is_latest_sampled(closing.sampled, setup, entries)
+    is_latest_measured(closing.measured, setup, entries)
+      and is_latest_sampled(closing.sampled, setup, entries)
   }
 }

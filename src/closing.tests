@@ -14,19 +14,40 @@ test "the counts go through the last day, and the other figures through the last
   ]
 
   // One bird gained 100 g and nine gained 200 g, on 3 kg of feed.
-  sampled = SampledDay { date: date(2), uniformity: 33.33, ratio_thousandths: 1579 }
-  expect closing_of(records)
-    == Closing { date: date(3), alive: 3, deaths: 3, culls: 4, shipped: 0, bird_days: 27, sampled }
+  measured = MeasuredDay { date: date(2), ratio_thousandths: 1579 }
+  sampled = SampledDay { date: date(2), uniformity: 33.33 }
+  expect closing_of(records) == Closing {
+    date: date(3),
+    alive: 3,
+    deaths: 3,
+    culls: 4,
+    shipped: 0,
+    bird_days: 27,
+    measured,
+    sampled,
+  }
 }
 
 test "an earlier ratio doesn't stand in for a day with no gain" {
   records = [day(1, feed: 1, weights: [200, 200]), day(2, weights: [100, 100])]
-  expect closing_of(records)?.sampled
-    == SampledDay { date: date(2), uniformity: 100, ratio_thousandths: none }
+  expect closing_of(records)?.measured == MeasuredDay { date: date(2), ratio_thousandths: none }
+  expect closing_of(records)?.sampled == SampledDay { date: date(2), uniformity: 100 }
+}
+
+test "a later load moves the feed conversion on, but not the uniformity" {
+  records = [
+    day(1, feed: 1, weights: [200, 200]),
+    day(2, feed: 2, shipped: 2, kg: 0.6),
+    day(3, feed: 4, shipped: 1, kg: 0.4),
+  ]
+
+  expect closing_of(records)?.measured == MeasuredDay { date: date(2), ratio_thousandths: 1500 }
+  expect closing_of(records)?.sampled == SampledDay { date: date(1), uniformity: 100 }
 }
 
 test "thin samples on several days don't add up to a usable one" {
   expect closing_of([day(1, weights: [200]), day(2, weights: [300])]) is some(closing)
+    and closing.measured is none
     and closing.sampled is none
 }
 

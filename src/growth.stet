@@ -1,4 +1,4 @@
-// Estimates a bird's weight on the days between samples.
+// Estimates a bird's weight on the days between those on which it was measured.
 import ./units { Grams, Weight, is_rounded }
 
 // The latest measurement before the day at `end`, as the days that it covers and its weight.
@@ -16,7 +16,7 @@ spec fn is_on_line(weight: Weight, from: Weight, to: Weight, step: Int, steps: I
     and min(from, to) <= weight <= max(from, to)
 }
 
-// Whether the weights lead in a straight line to the sample at `last`, if that day has one, from
+// Whether the weights lead in a straight line to the average at `last`, if that day has one, from
 // the measurement before it.
 spec fn lead_to(weights: [Weight], start: Weight, averages: [Weight?], last: Int) -> Bool {
   if not (0 <= last < averages.size) { return true }
@@ -32,8 +32,8 @@ pub spec fn are_estimates(weights: [Weight], start: Weight, averages: [Weight?])
     and every last in 0..averages.size { lead_to(weights, start, averages, last) }
 }
 
-// `averages` has each day's sample average, if it has one. Returns the weight at the end of each
-// day as far as the last sample, since nothing is known of the days after that.
+// `averages` has each day's measured weight, if it has one. Returns the weight at the end of each
+// day as far as the last of those, since nothing is known of the days after that.
 pub fn estimate(start: Weight, averages: [Weight?]) -> List<Weight> {
   claim result.size <= averages.size
   claim are_estimates(result, start, averages)

@@ -2,6 +2,7 @@
 import ./census { Count, Rejected, alive_after, bird_days_in, is_first_impossible, is_possible }
 import ./conversion { Totals, are_totals }
 import ./growth { are_estimates }
+import ./loads { is_average }
 import ./records { Record }
 import ./sample { Summary, is_summary }
 import ./units { Birds, SampleSize, Tolerance, Weight }
@@ -12,8 +13,9 @@ pub data Setup { placed: Birds, start_weight: Weight, min_sample: SampleSize, to
 pub data Entry {
   record: Record,
   count: Count,
-  sample: Summary?,  // None if too few birds were weighed.
-  weight: Weight?,   // None after the last usable sample.
+  sample: Summary?,   // None if too few birds were weighed.
+  measured: Weight?,  // None if too few were shipped as well.
+  weight: Weight?,    // None after the last measured one.
   totals: Totals,
 }
 
@@ -34,8 +36,16 @@ pub spec fn has_sample(entry: Entry, setup: Setup) -> Bool {
   }
 }
 
+// A usable sample comes before a load, since thinning may pick the heavy birds.
+pub spec fn has_measured(entry: Entry, setup: Setup) -> Bool {
+  match entry.sample {
+    some(summary) => entry.measured == summary.average
+    none => is_average(entry.measured, entry.record.load, setup.min_sample)
+  }
+}
+
 spec fn has_totals(entries: [Entry], setup: Setup, records: [Record], weights: [Weight]) -> Bool {
-  are_estimates(weights, setup.start_weight, entries.map(entry => entry.sample?.average))
+  are_estimates(weights, setup.start_weight, entries.map(entry => entry.measured))
     and every at, entry in entries {
       entry.weight == weights.get(at)
         and are_totals(entry.totals, setup.placed, setup.start_weight, records, weights, at)
@@ -59,6 +69,7 @@ spec fn is_near_every_bird(entry: Entry) -> Bool {
 
 spec fn is_unweighed(entry: Entry) -> Bool {
   entry.sample is none
+    and entry.measured is none
     and entry.weight is none
     and entry.totals.gain_milligrams is none
     and entry.totals.ratio_thousandths is none
@@ -71,7 +82,7 @@ pub fn build(setup: Setup, records: [Record]) -> List<Entry> {
   claim if fails Rejected(rejected) { is_first_impossible(setup.placed, records, rejected) }
   claim if succeeds { has_counts(result, setup, records) }
   claim if succeeds {
-    every entry in result { has_sample(entry, setup) }
+    every entry in result { has_sample(entry, setup) and has_measured(entry, setup) }
   }
 
   claim if succeeds {
@@ -100,13 +111,17 @@ pub fn build(setup: Setup, records: [Record]) -> List<Entry> {
   counts = census.count(setup.placed, records)
   samples =
     records.map(record => sample.summarize(record.weights, setup.min_sample, setup.tolerance))
-  averages = samples.map(summary => summary?.average)
+  averages = List.filled_by(records.size, at => {
+    samples[at]?.average else records[at].load.average(setup.min_sample)
+  })
+
   weights = growth.estimate(setup.start_weight, averages)
   totals = conversion.running_totals(setup.placed, setup.start_weight, records, counts, weights)
   entries = List.filled_by(records.size, at => Entry {
     record: records[at],
     count: counts[at],
     sample: samples[at],
+    measured: averages[at],
     weight: weights.get(at),
     totals: totals[at],
   })
@@ -118,7 +133,7 @@ pub fn build(setup: Setup, records: [Record]) -> List<Entry> {
     }
   }
 
-  // The weights end on a day that had a sample, so that day and all before it began with birds.
+  // The weights end on a day with a sample or a load, so it and all before it began with birds.
   prove every at in 0..weights.size { alive_after(setup.placed, records[..at]) > 0 } by {
     prove is_possible(setup.placed, records, weights.size - 1)
     census.alive_never_rises(setup.placed, records, at, weights.size - 1)

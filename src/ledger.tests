@@ -91,3 +91,20 @@ test "a sample may be larger than the flock, and feed counts when no birds are l
   expect entries[2].totals
     == Totals { feed_grams: 7000, gain_milligrams: none, ratio_thousandths: none }
 }
+
+test "a load gives the day's weight only if it's large enough and there's no usable sample" {
+  entries = build(setup, [
+    day(1, shipped: 2, kg: 9),
+    day(2, weights: [900, 900], shipped: 3, kg: 0.302),
+    day(3, weights: [200, 200, 200], shipped: 3, kg: 9),
+    day(4, weights: [300], shipped: 2, kg: 0.6),
+  ])
+
+  expect entries.map(entry => entry.measured) == [none, 100.667, 200, none]
+  expect entries.map(entry => entry.weight) == [70.334, 100.667, 200, none]
+}
+
+test "a load isn't one of a sample's weights, for uniformity or the rule of 8 times" {
+  entries = build(setup, [day(1, weights: [50, 50, 50], shipped: 5, kg: each(0.05, 1000))])
+  expect entries[0].sample == Summary { average: 50, uniformity: 100 }
+}

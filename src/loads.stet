@@ -1,5 +1,5 @@
 // A day's load of live birds, as the weighbridge gives it.
-import ./units { Birds, Kilograms, Weight }
+import ./units { Birds, Grams, Kilograms, SampleSize, Weight, is_rounded }
 
 // A load's average has to be in this range, which catches tonnes or grams typed for kilograms.
 pub const min_bird_grams = 10
@@ -12,6 +12,23 @@ pub fn is_in_range(birds: Birds, weight: Kilograms) -> Bool {
   claim result == (10 * birds <= weight.units <= 200 * 1000 * birds)
 
   i128(birds) * min_bird_grams <= weight.units <= i128(birds) * max_bird_grams
+}
+
+pub spec fn is_average(average: Weight?, load: Load, min_size: Int) -> Bool {
+  match average {
+    some(weight) =>
+      load.birds >= min_size and is_rounded(weight.units, 1000 * load.weight.units, load.birds)
+    none => load.birds < min_size
+  }
+}
+
+// Returns none if the load is too small to stand for the flock.
+pub fn Load.average(self, min_size: SampleSize) -> Weight? {
+  claim is_average(result, self, min_size)
+  claim if result is some(average) { 10 <= average <= 200_000 }
+
+  if @birds < min_size { return none }
+  Weight(Grams.units(Int((i128(@weight.units) * 1000).div_round(@birds, :half_up) else never)))
 }
 
 pub spec fn Load.is_no_heavier(self, average: Weight) -> Bool {

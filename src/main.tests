@@ -316,6 +316,7 @@ fn expect_as_modeled(drawn: model.Flock) {
         [table, key, closing] = printed.stdout.split_text("\n\n").list() else panic("three parts")
         expect table.lines()[1..].map(line => line.words().list().join(" ")) == rows
         expect key.contains("uniformity needs {drawn.min_sample()} birds")
+        expect key.contains("A load of {drawn.min_sample()} birds") == drawn.has_shipped()
         expect closing == summary.join("\n") + "\n"
       }
     }

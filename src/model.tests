@@ -138,10 +138,10 @@ pub fn Flock.outcome(self) -> Outcome {
     alive = fates.count(fate => fate is :housed)
     bird_days = fates.sum(fate => fate.last_day(today))
     feed = @days[..today].sum(each_day => grams(each_day.feed))
-    is_sampled = @measured(today) is not none
+    is_measured = @measured(today) is not none
     var weight = "n/a", gain = "n/a", ratio = "n/a", share = "n/a"
     if @milligrams(today) is some(estimate) {
-      weight = (if is_sampled { "" } else { "~" }) + decimal(estimate, 1000, 1)
+      weight = (if is_measured { "" } else { "~" }) + decimal(estimate, 1000, 1)
       unshipped = fates.filter(fate => fate is not :shipped(_)).sum(fate => {
         @milligrams(fate.last_day(today)) else panic("it's no later than today")
       })
@@ -151,10 +151,13 @@ pub fn Flock.outcome(self) -> Outcome {
       if gained > @placed { ratio = decimal(feed * 1000, gained, 3) }
     }
 
-    // Each usable sample replaces what the summary had from the one before.
-    if is_sampled {
+    // Each usable sample or measured weight replaces what the summary had from the one before.
+    if day.weights.size >= @min_sample() {
       share = @uniformity(today)
       evenness = "{share} within {@percent_text()}% of the average on {dated}"
+    }
+
+    if is_measured {
       conversion = if ratio == "n/a" {
         "unavailable: no weight was gained through {dated}"
       } else {
@@ -248,7 +251,9 @@ fn Flock.shipped_grams_through(self, day: Int) -> i128 {
 fn Flock.measured(self, day: Int) -> i128? {
   if day == 0 { return @start_milligrams() }
   weights = @weighed(day)
-  if weights.size < @min_sample() { none } else { nearest(weights.sum(), weights.size) }
+  if weights.size >= @min_sample() { return nearest(weights.sum(), weights.size) }
+  shipped = @days[day - 1].shipped()
+  if shipped < @min_sample() { none } else { nearest(1000 * @shipped_grams(day), shipped) }
 }
 
 fn Flock.milligrams(self, day: Int) -> i128? {

@@ -1,7 +1,7 @@
 // Lays the ledger out for a terminal.
 import unicode
 import ./census
-import ./closing { Closing, SampledDay }
+import ./closing { Closing, MeasuredDay, SampledDay }
 import ./ledger { Entry, Setup }
 import ./units { is_rounded }
 
@@ -24,9 +24,8 @@ table Column | heading: Str | alignment: unicode.Align {
 
 pub fn render(setup: Setup, entries: [Entry]) -> Text {
   flock = closing.summarize(entries) else return "There are no daily records yet.\n"
-  [daily_table(entries, has_shipped: flock.shipped > 0), key(setup), summary(setup, flock)].join(
-    "\n"
-  )
+  has_shipped = flock.shipped > 0
+  [daily_table(entries, has_shipped), key(setup, has_shipped), summary(setup, flock)].join("\n")
 }
 
 fn daily_table(entries: [Entry], has_shipped: Bool) -> Text {
@@ -56,7 +55,7 @@ fn cell(entry: Entry, column: Column) -> Text {
     :uniformity => if entry.sample is some(sample) { "{sample.uniformity}%" } else { unavailable }
     :weight => {
       weight = entry.weight else return unavailable
-      "{if entry.sample is none { "~" } else { "" }}{fixed_point(weight.units, 3, shown: 1)}"
+      "{if entry.measured is none { "~" } else { "" }}{fixed_point(weight.units, 3, shown: 1)}"
     }
     :feed => fixed_point(entry.totals.feed_grams, 3, shown: 3)
     :gain => fixed_point(entry.totals.gain_milligrams else return unavailable, 6, shown: 3)
@@ -64,29 +63,35 @@ fn cell(entry: Entry, column: Column) -> Text {
   }
 }
 
-fn key(setup: Setup) -> Text {
-  """
+fn key(setup: Setup, has_shipped: Bool) -> Text {
+  var lines = """
     Feed, gain and FCR (feed conversion) are running figures, and gain includes the lost birds'.
     ~ is estimated between samples. {unavailable} is unavailable: uniformity needs {setup.min_sample} birds weighed that day,
     weight and gain need such a sample that day or later, and FCR also needs a gain above 1 mg a bird.
 
     """
+  if has_shipped {
+    lines.add("Shipped birds count at their own weight. ")
+    lines.add("A load of {setup.min_sample} birds also gives a weight, but no uniformity.\n")
+  }
+
+  lines
 }
 
 fn summary(setup: Setup, flock: Closing) -> Text {
   """
     Birds            {flock.alive} alive of {setup.placed}, with {census.departures(flock.deaths, flock.culls, flock.shipped)}
     Bird-days        {flock.bird_days} through {flock.date}
-    Feed conversion  {closing_conversion(setup, flock.sampled)}
+    Feed conversion  {closing_conversion(setup, flock.measured)}
     Uniformity       {closing_uniformity(setup, flock.sampled)}
 
     """
 }
 
-fn closing_conversion(setup: Setup, sampled: SampledDay?) -> Text {
-  claim result.starts_with("unavailable") == (sampled?.ratio_thousandths is none)
+fn closing_conversion(setup: Setup, measured: MeasuredDay?) -> Text {
+  claim result.starts_with("unavailable") == (measured?.ratio_thousandths is none)
 
-  day = sampled else return too_thin(setup)
+  day = measured else return too_thin(setup)
   ratio = day.ratio_thousandths else return "unavailable: no weight was gained through {day.date}"
   "{fixed_point(ratio, 3, shown: 3)} through {day.date}, adjusted for losses"
 }
