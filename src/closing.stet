@@ -1,9 +1,10 @@
 // Chooses the figures for the summary that closes the ledger.
 import time { Date }
-import ./census { bird_days_in }
+import ./census { bird_days_in, max_days }
 import ./ledger { Entry, Setup, has_counts, has_measured, has_sample }
 import ./records { Record }
 import ./sample { is_uniformity }
+import ./shipping { Shipped, is_total }
 import ./units { Birds, Percent }
 
 // The flock at the end of its last recorded day.
@@ -12,7 +13,7 @@ pub data Closing {
   alive: Birds,
   deaths: i128,
   culls: i128,
-  shipped: i128,
+  shipped: Shipped?,  // None if no bird was shipped.
   bird_days: i128,
   measured: MeasuredDay?,  // None if every sample and every load is too small.
   sampled: SampledDay?,    // None if every sample is too thin.
@@ -32,8 +33,8 @@ spec fn is_closing_count(closing: Closing, placed: Int, records: [Record]) -> Bo
     and closing.date == records[records.size - 1].date
     and closing.deaths == records.sum(record => record.deaths)
     and closing.culls == records.sum(record => record.culls)
-    and closing.shipped == records.sum(record => record.load.birds)
-    and closing.alive + closing.deaths + closing.culls + closing.shipped == placed
+    and is_total(closing.shipped, records.map(record => record.load))
+    and closing.alive + closing.deaths + closing.culls + (closing.shipped?.birds else 0) == placed
     and closing.bird_days == bird_days_in(placed, records)
 }
 
@@ -65,13 +66,15 @@ spec fn is_latest_sampled(sampled: SampledDay?, setup: Setup, entries: [Entry]) 
 
 // Returns none if there are no entries.
 pub fn summarize(entries: [Entry]) -> Closing? {
+  proved require entries.size <= max_days
+
   last = try entries.last()
   Closing {
     date: last.record.date,
     alive: last.count.alive,
     deaths: entries.sum(entry => i128(entry.record.deaths)),
     culls: entries.sum(entry => i128(entry.record.culls)),
-    shipped: entries.sum(entry => i128(entry.record.load.birds)),
+    shipped: shipping.total(entries.map(entry => entry.record.load)),
     bird_days: last.count.bird_days,
     measured: latest_measured(entries),
     sampled: latest_sampled(entries),
@@ -90,7 +93,7 @@ fn latest_sampled(entries: [Entry]) -> SampledDay? {
 
 // The summary of any ledger agrees with its records. `ledger.build` claims what this requires.
 pub proof fn agrees_with_records(setup: Setup, records: [Record], entries: [Entry]) {
-  require has_counts(entries, setup, records)
+  require has_counts(entries, setup, records) and entries.size <= max_days
   require every entry in entries { has_sample(entry, setup) and has_measured(entry, setup) }
   claim (summarize(entries) is none) == (records.size == 0)
   claim if summarize(entries) is some(closing) { is_closing_count(closing, setup.placed, records) }

@@ -21,7 +21,7 @@ test "the counts go through the last day, and the other figures through the last
     alive: 3,
     deaths: 3,
     culls: 4,
-    shipped: 0,
+    shipped: none,
     bird_days: 27,
     measured,
     sampled,

@@ -1,5 +1,7 @@
 // Puts each day's figures together.
-import ./census { Count, Rejected, alive_after, bird_days_in, is_first_impossible, is_possible }
+import ./census {
+  Count, Rejected, alive_after, bird_days_in, is_first_impossible, is_possible, max_days,
+}
 import ./conversion { Totals, are_totals }
 import ./growth { are_estimates }
 import ./loads { is_average }
@@ -80,7 +82,10 @@ pub fn build(setup: Setup, records: [Record]) -> List<Entry> {
   claim never panics
   claim succeeds == every at in 0..records.size { is_possible(setup.placed, records, at) }
   claim if fails Rejected(rejected) { is_first_impossible(setup.placed, records, rejected) }
-  claim if succeeds { has_counts(result, setup, records) }
+  claim if succeeds {
+    has_counts(result, setup, records) and result.size <= max_days
+  }
+
   claim if succeeds {
     every entry in result { has_sample(entry, setup) and has_measured(entry, setup) }
   }

@@ -305,6 +305,15 @@ test "weights are rejected once the last birds have been shipped" with scenarios
   })
 }
 
+test "a load's average is rounded to the milligram before it's printed" with scenarios {
+  with_records("", () => {
+    // These average 50.0495 g.
+    printed = ship("--birds 2000 --weight 40", ["2027-04-01,0,0,30,,2000,100.099"]).stdout
+    expect printed.lines()[1].words().get(8) == "50.1"
+    expect printed.contains("Shipped          100.099 kg, averaging 50.1 g after 1.0 days\n")
+  })
+}
+
 fn expect_as_modeled(drawn: model.Flock) {
   with_records("", () => {
     printed = run_command("- {drawn.options()}", drawn.csv())

@@ -171,12 +171,23 @@ pub fn Flock.outcome(self) -> Outcome {
   }
 
   shipped = fates.count(fate => fate is :shipped(_))
-  :ledger(rows, [
+  var summary: List<Text> = [
     "Birds            {alive} alive of {@placed}, with {tally(dead, culled, shipped)}",
     "Bird-days        {bird_days} through {date(@day_number(@days.size))}",
     "Feed conversion  {conversion}",
     "Uniformity       {evenness}",
-  ])
+  ]
+
+  if shipped > 0 {
+    sold = @shipped_grams_through(@days.size)
+    average = decimal(nearest(1000 * sold, shipped), 1000, 1)
+    age = decimal(fates.sum(fate => if fate is :shipped(day) { day } else { 0 }), shipped, 1)
+    summary.push(
+      "Shipped          {decimal(sold, 1000, 3)} kg, averaging {average} g after {age} days"
+    )
+  }
+
+  :ledger(rows, summary)
 }
 
 fn tally(dead: Int, culled: Int, shipped: Int) -> Text {

@@ -1,8 +1,9 @@
 // Lays the ledger out for a terminal.
 import unicode
-import ./census
+import ./census { max_days }
 import ./closing { Closing, MeasuredDay, SampledDay }
 import ./ledger { Entry, Setup }
+import ./shipping { Shipped }
 import ./units { is_rounded }
 
 const unavailable = "n/a"
@@ -23,8 +24,10 @@ table Column | heading: Str | alignment: unicode.Align {
 }
 
 pub fn render(setup: Setup, entries: [Entry]) -> Text {
+  proved require entries.size <= max_days
+
   flock = closing.summarize(entries) else return "There are no daily records yet.\n"
-  has_shipped = flock.shipped > 0
+  has_shipped = flock.shipped is not none
   [daily_table(entries, has_shipped), key(setup, has_shipped), summary(setup, flock)].join("\n")
 }
 
@@ -79,13 +82,17 @@ fn key(setup: Setup, has_shipped: Bool) -> Text {
 }
 
 fn summary(setup: Setup, flock: Closing) -> Text {
-  """
-    Birds            {flock.alive} alive of {setup.placed}, with {census.departures(flock.deaths, flock.culls, flock.shipped)}
+  gone = census.departures(flock.deaths, flock.culls, flock.shipped?.birds else 0)
+  var lines = """
+    Birds            {flock.alive} alive of {setup.placed}, with {gone}
     Bird-days        {flock.bird_days} through {flock.date}
     Feed conversion  {closing_conversion(setup, flock.measured)}
     Uniformity       {closing_uniformity(setup, flock.sampled)}
 
     """
+  if flock.shipped is some(shipped) { lines.add("Shipped          {closing_shipped(shipped)}\n") }
+
+  lines
 }
 
 fn closing_conversion(setup: Setup, measured: MeasuredDay?) -> Text {
@@ -102,6 +109,12 @@ fn closing_uniformity(setup: Setup, sampled: SampledDay?) -> Text {
   day = sampled else return too_thin(setup)
   band = "{setup.tolerance}".without_trailing_zeros()
   "{day.uniformity}% within {band}% of the average on {day.date}"
+}
+
+fn closing_shipped(shipped: Shipped) -> Text {
+  average = fixed_point(shipped.average_milligrams, 3, shown: 1)
+  days = fixed_point(shipped.average_day_tenths, 1, shown: 1)
+  "{fixed_point(shipped.grams, 3, shown: 3)} kg, averaging {average} g after {days} days"
 }
 
 fn too_thin(setup: Setup) -> Text {
