@@ -1,11 +1,11 @@
 // Chooses the figures for the summary that closes the ledger.
 import time { Date }
-import ./census { bird_days_in, max_days }
+import ./census { alive_after, bird_days_in, max_days }
 import ./ledger { Entry, Setup, has_counts, has_measured, has_sample }
 import ./records { Record }
 import ./sample { is_uniformity }
-import ./shipping { Shipped, is_total }
-import ./units { Birds, Percent }
+import ./shipping { Settlement, Shipped, is_total }
+import ./units { Birds, Percent, Placed, is_rounded }
 
 // The flock at the end of its last recorded day.
 pub data Closing {
@@ -15,8 +15,9 @@ pub data Closing {
   culls: i128,
   shipped: Shipped?,  // None if no bird was shipped.
   bird_days: i128,
-  measured: MeasuredDay?,  // None if every sample and every load is too small.
-  sampled: SampledDay?,    // None if every sample is too thin.
+  measured: MeasuredDay?,   // None if every sample and every load is too small.
+  sampled: SampledDay?,     // None if every sample is too thin.
+  settlement: Settlement?,  // None if no bird was shipped, or any is alive.
 }
 
 // The latest day with a measured weight.
@@ -64,20 +65,38 @@ spec fn is_latest_sampled(sampled: SampledDay?, setup: Setup, entries: [Entry]) 
   }
 }
 
+spec fn is_settlement(settlement: Settlement?, placed: Int, records: [Record]) -> Bool {
+  shipped = records.sum(record => record.load.birds)
+  is_sold_out = shipped > 0 and alive_after(placed, records) == 0
+  figures = settlement else return not is_sold_out
+  feed_grams = records.sum(record => record.feed.units)
+  shipped_grams = records.sum(record => record.load.weight.units)
+  is_sold_out
+    and is_rounded(figures.ratio_thousandths, 1000 * feed_grams, shipped_grams)
+    and is_rounded(figures.livability_hundredths, 10_000 * shipped, placed)
+}
+
 // Returns none if there are no entries.
-pub fn summarize(entries: [Entry]) -> Closing? {
+pub fn summarize(placed: Placed, entries: [Entry]) -> Closing? {
   proved require entries.size <= max_days
 
   last = try entries.last()
+  shipped = shipping.total(entries.map(entry => entry.record.load))
+  feed_grams = entries.sum(entry => i128(entry.record.feed.units))
   Closing {
     date: last.record.date,
     alive: last.count.alive,
     deaths: entries.sum(entry => i128(entry.record.deaths)),
     culls: entries.sum(entry => i128(entry.record.culls)),
-    shipped: shipping.total(entries.map(entry => entry.record.load)),
+    shipped,
     bird_days: last.count.bird_days,
     measured: latest_measured(entries),
     sampled: latest_sampled(entries),
+    settlement: if shipped is some(sold) {
+      shipping.settle(sold, placed, last.count.alive, feed_grams)
+    } else {
+      none
+    },
   }
 }
 
@@ -95,10 +114,11 @@ fn latest_sampled(entries: [Entry]) -> SampledDay? {
 pub proof fn agrees_with_records(setup: Setup, records: [Record], entries: [Entry]) {
   require has_counts(entries, setup, records) and entries.size <= max_days
   require every entry in entries { has_sample(entry, setup) and has_measured(entry, setup) }
-  claim (summarize(entries) is none) == (records.size == 0)
-  claim if summarize(entries) is some(closing) { is_closing_count(closing, setup.placed, records) }
-  claim if summarize(entries) is some(closing) {
-    is_latest_measured(closing.measured, setup, entries)
-      and is_latest_sampled(closing.sampled, setup, entries)
-  }
+
+  spec summary = summarize(setup.placed, entries)
+  claim (summary is none) == (records.size == 0)
+  claim if summary is some(closing) { is_closing_count(closing, setup.placed, records) }
+  claim if summary is some(closing) { is_latest_measured(closing.measured, setup, entries) }
+  claim if summary is some(closing) { is_latest_sampled(closing.sampled, setup, entries) }
+  claim if summary is some(closing) { is_settlement(closing.settlement, setup.placed, records) }
 }

@@ -3,7 +3,7 @@ import ./fixtures { date, day }
 // For 10 birds of 100 g, of which two make a sample.
 fn closing_of(records: [Record]) -> Closing? {
   setup = Setup { placed: 10, start_weight: 100, min_sample: 2, tolerance: 10 }
-  summarize(ledger.build(setup, records))
+  summarize(setup.placed, ledger.build(setup, records))
 }
 
 test "the counts go through the last day, and the other figures through the last usable sample" {
@@ -25,6 +25,7 @@ test "the counts go through the last day, and the other figures through the last
     bird_days: 27,
     measured,
     sampled,
+    settlement: none,
   }
 }
 
@@ -49,6 +50,18 @@ test "thin samples on several days don't add up to a usable one" {
   expect closing_of([day(1, weights: [200]), day(2, weights: [300])]) is some(closing)
     and closing.measured is none
     and closing.sampled is none
+}
+
+test "a flock is settled on all its feed, once no bird is alive, whatever it gained" {
+  // The birds shipped weigh less than the chicks did, and the last one dies after the catch.
+  records = [day(1, feed: 1, shipped: 9, kg: 0.8), day(2, deaths: 1, feed: 2), day(3, feed: 0.002)]
+  expect closing_of(records[..1])?.settlement is none
+  expect closing_of(records)?.settlement
+    == Settlement { ratio_thousandths: 3753, livability_hundredths: 9000 }
+}
+
+test "a flock that was wholly lost isn't settled" {
+  expect closing_of([day(1, deaths: 10, feed: 1)])?.settlement is none
 }
 
 expect closing_of([]) is none

@@ -7,10 +7,15 @@ import ./growth { are_estimates }
 import ./loads { is_average }
 import ./records { Record }
 import ./sample { Summary, is_summary }
-import ./units { Birds, SampleSize, Tolerance, Weight }
+import ./units { Placed, SampleSize, Tolerance, Weight }
 
 // What the grower says about the flock, apart from the daily records.
-pub data Setup { placed: Birds, start_weight: Weight, min_sample: SampleSize, tolerance: Tolerance }
+pub data Setup {
+  placed: Placed,
+  start_weight: Weight,
+  min_sample: SampleSize,
+  tolerance: Tolerance,
+}
 
 pub data Entry {
   record: Record,

@@ -5,7 +5,7 @@ import system
 import ./ledger
 import ./records
 import ./report
-import ./units { SampleSize, Tolerance, Weight }
+import ./units { Placed, SampleSize, Tolerance, Weight }
 
 // Prints a flock's ledger from its daily records.
 data Options {
@@ -21,8 +21,6 @@ data Options {
 Options is cli.Cli {
   file as "FILE", weight as "--weight GRAMS", within as "--within PERCENT"
 }
-
-type Placed = Int where it >= 1, "must be at least 1"
 
 fn ledger_text(options: Options, input: [u8]) -> Text {
   claim never panics

@@ -314,6 +314,131 @@ test "a load's average is rounded to the milligram before it's printed" with sce
   })
 }
 
+test "a flock is followed through a thinning and a final catch to its settlement" with scenarios {
+  rows: List<Text> = [
+    "2027-04-01,2,0,150,1900 1950 2000 2000 2000 2000 2000 2000 2050 2100,,",
+    "2027-04-02,1,1,160,,300,630",
+    "2027-04-03,3,0,120,,,",
+    "2027-04-04,0,3,125,,690,1587",
+  ]
+  with_records("", () => {
+    expect ship("--birds 1000 --weight 1900", rows) == CommandResult {
+      stdout: """
+        Date        Deaths  Culls  Shipped  Alive  Bird-days  Weighed  Uniformity  Weight g  Feed kg  Gain kg    FCR
+        2027-04-01       2      0        0    998       1000       10     100.00%    2000.0  150.000  100.000  1.500
+        2027-04-02       1      1      300    696       1998        0         n/a    2100.0  310.000  199.800  1.552
+        2027-04-03       3      0        0    693       2694        0         n/a   ~2200.0  430.000  269.400  1.596
+        2027-04-04       0      3      690      0       3387        0         n/a    2300.0  555.000  338.700  1.639
+
+        Feed, gain and FCR (feed conversion) are running figures, and gain includes the lost birds'.
+        ~ is estimated between samples. n/a is unavailable: uniformity needs 10 birds weighed that day,
+        weight and gain need such a sample that day or later, and FCR also needs a gain above 1 mg a bird.
+        Shipped birds count at their own weight. A load of 10 birds also gives a weight, but no uniformity.
+
+        Birds            0 alive of 1000, with 6 dead, 4 culled and 990 shipped
+        Bird-days        3387 through 2027-04-04
+        Feed conversion  1.639 through 2027-04-04, adjusted for losses
+        Uniformity       100.00% within 10% of the average on 2027-04-01
+        Shipped          2217.000 kg, averaging 2239.4 g after 3.4 days
+        Settlement       FCR 0.250, livability 99.00%
+
+        """,
+    }
+  })
+}
+
+test "a sample gives its day's weight beside a heavier load, and the settlement waits"
+    with scenarios {
+  rows: List<Text> = [
+    "2027-04-01,0,0,16,,0,0",
+    "2027-04-02,2,0,18,1950 2000 2050,30,69.5",
+    "2027-04-03,0,0,12,,2,4.4",
+  ]
+  with_records("", () => {
+    expect ship("--birds 100 --weight 1800 --min-sample 3", rows) == CommandResult {
+      stdout: """
+        Date        Deaths  Culls  Shipped  Alive  Bird-days  Weighed  Uniformity  Weight g  Feed kg  Gain kg    FCR
+        2027-04-01       0      0        0    100        100        0         n/a   ~1900.0   16.000   10.000  1.600
+        2027-04-02       2      0       30     68        200        3     100.00%    2000.0   34.000   29.500  1.153
+        2027-04-03       0      0        2     66        268        0         n/a       n/a   46.000      n/a    n/a
+
+        Feed, gain and FCR (feed conversion) are running figures, and gain includes the lost birds'.
+        ~ is estimated between samples. n/a is unavailable: uniformity needs 3 birds weighed that day,
+        weight and gain need such a sample that day or later, and FCR also needs a gain above 1 mg a bird.
+        Shipped birds count at their own weight. A load of 3 birds also gives a weight, but no uniformity.
+
+        Birds            66 alive of 100, with 2 dead, 0 culled and 32 shipped
+        Bird-days        268 through 2027-04-03
+        Feed conversion  1.153 through 2027-04-02, adjusted for losses
+        Uniformity       100.00% within 10% of the average on 2027-04-02
+        Shipped          73.900 kg, averaging 2309.4 g after 2.1 days
+        Settlement       unavailable: 66 still alive
+
+        """,
+    }
+  })
+}
+
+test "a load of the minimum sample gives a weight, and one a bird smaller doesn't" with scenarios {
+  rows: List<Text> = [
+    "2027-04-01,0,0,15,,9,19.8",
+    "2027-04-02,1,0,14,1700 1750,10,20",
+    "2027-04-03,0,0,13,,9,18.9",
+  ]
+  with_records("", () => {
+    expect ship("--birds 100 --weight 1800", rows) == CommandResult {
+      stdout: """
+        Date        Deaths  Culls  Shipped  Alive  Bird-days  Weighed  Uniformity  Weight g  Feed kg  Gain kg    FCR
+        2027-04-01       0      0        9     91        100        0         n/a   ~1900.0   15.000   12.700  1.181
+        2027-04-02       1      0       10     80        191        2         n/a    2000.0   29.000   21.800  1.330
+        2027-04-03       0      0        9     71        271        0         n/a       n/a   42.000      n/a    n/a
+
+        Feed, gain and FCR (feed conversion) are running figures, and gain includes the lost birds'.
+        ~ is estimated between samples. n/a is unavailable: uniformity needs 10 birds weighed that day,
+        weight and gain need such a sample that day or later, and FCR also needs a gain above 1 mg a bird.
+        Shipped birds count at their own weight. A load of 10 birds also gives a weight, but no uniformity.
+
+        Birds            71 alive of 100, with 1 dead, 0 culled and 28 shipped
+        Bird-days        271 through 2027-04-03
+        Feed conversion  1.330 through 2027-04-02, adjusted for losses
+        Uniformity       unavailable: no sample has 10 birds or more (see --min-sample)
+        Shipped          58.700 kg, averaging 2096.4 g after 2.0 days
+        Settlement       unavailable: 71 still alive
+
+        """,
+    }
+  })
+}
+
+test "a flock with no measured weight is still settled" with scenarios {
+  rows: List<Text> = [
+    "2027-04-01,0,0,1.2,,3,7.5", "2027-04-02,1,0,0.8,,4,10.501", "2027-04-03,0,0,0.5,,,",
+  ]
+  with_records("", () => {
+    expect ship("--birds 8 --weight 2400", rows) == CommandResult {
+      stdout: """
+        Date        Deaths  Culls  Shipped  Alive  Bird-days  Weighed  Uniformity  Weight g  Feed kg  Gain kg  FCR
+        2027-04-01       0      0        3      5          8        0         n/a       n/a    1.200      n/a  n/a
+        2027-04-02       1      0        4      0         13        0         n/a       n/a    2.000      n/a  n/a
+        2027-04-03       0      0        0      0         13        0         n/a       n/a    2.500      n/a  n/a
+
+        Feed, gain and FCR (feed conversion) are running figures, and gain includes the lost birds'.
+        ~ is estimated between samples. n/a is unavailable: uniformity needs 10 birds weighed that day,
+        weight and gain need such a sample that day or later, and FCR also needs a gain above 1 mg a bird.
+        Shipped birds count at their own weight. A load of 10 birds also gives a weight, but no uniformity.
+
+        Birds            0 alive of 8, with 1 dead, 0 culled and 7 shipped
+        Bird-days        13 through 2027-04-03
+        Feed conversion  unavailable: no sample has 10 birds or more (see --min-sample)
+        Uniformity       unavailable: no sample has 10 birds or more (see --min-sample)
+        Shipped          18.001 kg, averaging 2571.6 g after 1.6 days
+        Settlement       FCR 0.139, livability 87.50%
+
+        """,
+    }
+  })
+}
+
 fn expect_as_modeled(drawn: model.Flock) {
   with_records("", () => {
     printed = run_command("- {drawn.options()}", drawn.csv())

@@ -185,6 +185,11 @@ pub fn Flock.outcome(self) -> Outcome {
     summary.push(
       "Shipped          {decimal(sold, 1000, 3)} kg, averaging {average} g after {age} days"
     )
+
+    eaten = @days.sum(day => grams(day.feed))
+    paid_on = "FCR {decimal(eaten, sold, 3)}, livability {decimal(100 * shipped, @placed, 2)}%"
+    settlement = if alive > 0 { "unavailable: {alive} still alive" } else { paid_on }
+    summary.push("Settlement       {settlement}")
   }
 
   :ledger(rows, summary)

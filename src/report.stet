@@ -26,7 +26,7 @@ table Column | heading: Str | alignment: unicode.Align {
 pub fn render(setup: Setup, entries: [Entry]) -> Text {
   proved require entries.size <= max_days
 
-  flock = closing.summarize(entries) else return "There are no daily records yet.\n"
+  flock = closing.summarize(setup.placed, entries) else return "There are no daily records yet.\n"
   has_shipped = flock.shipped is not none
   [daily_table(entries, has_shipped), key(setup, has_shipped), summary(setup, flock)].join("\n")
 }
@@ -90,7 +90,10 @@ fn summary(setup: Setup, flock: Closing) -> Text {
     Uniformity       {closing_uniformity(setup, flock.sampled)}
 
     """
-  if flock.shipped is some(shipped) { lines.add("Shipped          {closing_shipped(shipped)}\n") }
+  if flock.shipped is some(shipped) {
+    lines.add("Shipped          {closing_shipped(shipped)}\n")
+    lines.add("Settlement       {closing_settlement(flock)}\n")
+  }
 
   lines
 }
@@ -115,6 +118,14 @@ fn closing_shipped(shipped: Shipped) -> Text {
   average = fixed_point(shipped.average_milligrams, 3, shown: 1)
   days = fixed_point(shipped.average_day_tenths, 1, shown: 1)
   "{fixed_point(shipped.grams, 3, shown: 3)} kg, averaging {average} g after {days} days"
+}
+
+fn closing_settlement(flock: Closing) -> Text {
+  claim result.starts_with("unavailable") == (flock.settlement is none)
+
+  figures = flock.settlement else return "unavailable: {flock.alive} still alive"
+  ratio = fixed_point(figures.ratio_thousandths, 3, shown: 3)
+  "FCR {ratio}, livability {fixed_point(figures.livability_hundredths, 2, shown: 2)}%"
 }
 
 fn too_thin(setup: Setup) -> Text {

@@ -1,9 +1,10 @@
-// Adds up a flock's loads. No sample or estimate is passed in, so none can change these figures.
+// Adds up a flock's loads, and settles it. No sample or estimate is passed in, so none can change
+// these figures.
 import ./census { max_days }
 import ./loads { Load }
-import ./units { is_rounded }
+import ./units { Birds, Placed, is_rounded }
 
-const max_units = Int.max_value()  // The most birds or grams that a load can hold.
+const max_units = Int.max_value()  // The most that a load or a day's feed can hold.
 
 pub data Shipped {
   birds: i128,
@@ -11,6 +12,9 @@ pub data Shipped {
   average_milligrams: i128,
   average_day_tenths: i128,  // The day on which the average bird left, where the first is 1.
 }
+
+// What the grower is paid on.
+pub data Settlement { ratio_thousandths: i128, livability_hundredths: i128 }
 
 // The sum, over the shipped birds, of the day on which each one left.
 spec fn days_kept(daily: [Load]) -> Int {
@@ -50,5 +54,18 @@ pub fn total(daily: [Load]) -> Shipped? {
     grams,
     average_milligrams: (grams * 1000).div_round(birds, :half_up) else never,
     average_day_tenths: (days * 10).div_round(birds, :half_up) else never,
+  }
+}
+
+// Returns none while birds are alive. The ratio has no credit for lost birds or the starting
+// weight.
+pub fn settle(shipped: Shipped, placed: Placed, alive: Birds, feed_grams: i128) -> Settlement? {
+  proved require 0 < shipped.birds <= shipped.grams <= max_days * max_units
+  proved require 0 <= feed_grams <= max_days * max_units
+
+  if alive > 0 { return none }
+  Settlement {
+    ratio_thousandths: (feed_grams * 1000).div_round(shipped.grams, :half_up) else never,
+    livability_hundredths: (shipped.birds * 10_000).div_round(placed, :half_up) else never,
   }
 }
