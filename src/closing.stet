@@ -121,4 +121,9 @@ pub proof fn agrees_with_records(setup: Setup, records: [Record], entries: [Entr
   claim if summary is some(closing) { is_latest_measured(closing.measured, setup, entries) }
   claim if summary is some(closing) { is_latest_sampled(closing.sampled, setup, entries) }
   claim if summary is some(closing) { is_settlement(closing.settlement, setup.placed, records) }
+
+  spec daily = entries.map(entry => entry.record.load)
+  prove daily.sum(load => load.weight.units) == records.sum(record => record.load.weight.units)
+  prove entries.sum(entry => i128(entry.record.feed.units))
+    == records.sum(record => record.feed.units)
 }

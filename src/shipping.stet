@@ -62,6 +62,11 @@ pub fn total(daily: [Load]) -> Shipped? {
 pub fn settle(shipped: Shipped, placed: Placed, alive: Birds, feed_grams: i128) -> Settlement? {
   proved require 0 < shipped.birds <= shipped.grams <= max_days * max_units
   proved require 0 <= feed_grams <= max_days * max_units
+  claim (result is none) == (alive > 0)
+  claim if result is some(figures) {
+    is_rounded(figures.ratio_thousandths, 1000 * feed_grams, shipped.grams)
+      and is_rounded(figures.livability_hundredths, 10_000 * shipped.birds, placed)
+  }
 
   if alive > 0 { return none }
   Settlement {
