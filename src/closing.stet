@@ -127,3 +127,28 @@ pub proof fn agrees_with_records(setup: Setup, records: [Record], entries: [Entr
   prove entries.sum(entry => i128(entry.record.feed.units))
     == records.sum(record => record.feed.units)
 }
+
+// A grower is never settled while a bird is alive, or for more birds than were placed.
+pub proof fn settles_only_an_empty_house(setup: Setup, records: [Record], entries: [Entry]) {
+  require has_counts(entries, setup, records) and entries.size <= max_days
+  require every entry in entries { has_sample(entry, setup) and has_measured(entry, setup) }
+  claim if summarize(setup.placed, entries)?.settlement is some(figures) {
+    records.sum(record => record.deaths + record.culls + record.load.birds) == setup.placed
+      and 0 <= figures.livability_hundredths <= 10_000
+  }
+
+  agrees_with_records(setup, records, entries)
+}
+
+// Two ledgers with the same birds, feed and loads are settled alike, whatever their samples and
+// their starting weights.
+pub proof fn no_sample_changes_settlement(placed: Placed, one: [Entry], other: [Entry]) {
+  require one.size == other.size <= max_days
+  require every at in 0..one.size {
+    one[at].count.alive == other[at].count.alive
+      and one[at].record.feed == other[at].record.feed
+      and one[at].record.load == other[at].record.load
+  }
+
+  claim summarize(placed, one)?.settlement == summarize(placed, other)?.settlement
+}

@@ -144,6 +144,32 @@ pub proof fn losses_cost_no_gain(
   bound_gone_weight(placed, start, records, weights, at + 1)
 }
 
+// If every bird was shipped, no sample or estimate has any part in the gain.
+pub proof fn shipped_birds_count_at_the_scale(
+  totals: Totals,
+  placed: Birds,
+  start: Weight,
+  records: [Record],
+  weights: [Weight],
+  at: Int,
+) {
+  require are_totals(totals, placed, start, records, weights, at) and at < weights.size
+  require every record in records { record.deaths == 0 and record.culls == 0 }
+  require alive_after(placed, records[..at + 1]) == 0
+  claim totals.gain_milligrams is some(gain)
+    and gain
+      == 1000 * records[..at + 1].sum(record => record.load.weight.units) - placed * start.units
+
+  no_lost_weight(records, weights, at + 1)
+}
+
+proof fn no_lost_weight(records: [Record], weights: [Weight], days: Int) {
+  require every record in records { record.deaths == 0 and record.culls == 0 }
+  claim lost_weight(records, weights, days) == 0
+
+  if days > 0 { no_lost_weight(records, weights, days - 1) }
+}
+
 proof fn bound_gone_weight(
   placed: Int,
   start: Weight,

@@ -47,6 +47,10 @@ fn cell(entry: Entry, column: Column) -> Text {
     :date | :deaths | :culls | :shipped | :alive | :bird_days | :weighed | :feed => false
   }
 
+  claim if column == :weight and entry.weight is not none {
+    result.starts_with("~") == (entry.measured is none)
+  }
+
   match column {
     :date => "{entry.record.date}"
     :deaths => "{entry.record.deaths}"
