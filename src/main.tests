@@ -245,6 +245,15 @@ test "there's no FCR on the day that chicks get back to their starting weight" w
   })
 }
 
+test "there's no FCR when only the rounding of the loads' averages makes a gain" with scenarios {
+  // 6000 birds gain two thirds of a milligram each, and 12000 lose one third.
+  rows: List<Text> = ["2027-03-01,3000,0,3,,3000,126.002", "2027-03-02,0,0,3,,12000,503.996"]
+  with_records("", () => {
+    printed = ship("--birds 18000 --weight 42", rows).stdout
+    expect printed.contains("Feed conversion  unavailable: no weight was gained through 2027-03-02")
+  })
+}
+
 test "a flock may have no records yet" with scenarios {
   with_records("", () => {
     expect flock("in.csv") == CommandResult { stdout: "There are no daily records yet.\n" }

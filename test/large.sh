@@ -41,3 +41,20 @@ END
 "$PROGRAM" largest.csv --birds $most --weight 0.001 --min-sample 2 --within 100 > out
 expect_line 'Bird-days        18446744073709551614 through 9999-12-31'
 grep -q ' 18446744073709551.614  85070591730234615838173535747377.725  0.000$' out
+
+# Ten of the heaviest loads, of 10 g birds, take all but 7 of the largest flock.
+echo "$header,shipped,shipped_kg" > loads.csv
+for day in 21 22 23 24 25 26 27 28 29 30; do
+  echo "9999-12-$day,0,0,$heaviest,,922337203685477580,$heaviest" >> loads.csv
+done
+echo "9999-12-31,7,0,$heaviest,$heaviest $heaviest,," >> loads.csv
+"$PROGRAM" loads.csv --birds $most --weight 0.001 --min-sample 2 > out
+expect_line 'Shipped          92233720368547758.070 kg, averaging 10.0 g after 5.5 days'
+expect_line 'Settlement       FCR 1.100, livability 100.00%'
+
+# The century again, with 2 birds of 2.5 kg shipped each day, until none are left.
+sed -e '1s/$/,shipped,shipped_kg/' -e '2,$s/$/,2,5/' century.csv > thinned.csv
+"$PROGRAM" thinned.csv --birds 109575 --weight 40 > out
+expect_line 'Birds            0 alive of 109575, with 36525 dead, 0 culled and 73050 shipped'
+expect_line 'Shipped          182625.000 kg, averaging 2500.0 g after 18263.0 days'
+expect_line 'Settlement       FCR 40.000, livability 66.67%'
