@@ -1,7 +1,7 @@
 # flock
 
 Turns a poultry grower's daily records into a running ledger of bird-days, feed conversion adjusted
-for losses, and weight uniformity.
+for losses, and weight uniformity. Once the birds have been shipped, it settles the flock.
 
     stet build -o tmp/flock
     tmp/flock examples/broilers.csv --birds 500 --weight 42
@@ -32,7 +32,7 @@ prints
 | `--birds N` | How many birds the flock started with. |
 | `--weight GRAMS` | Their average weight at the start. |
 | `--within PERCENT` | A uniform bird is this close to its sample's average. 10 by default. |
-| `--min-sample N` | A sample of fewer birds is too thin to use. 10 by default, and at least 2. |
+| `--min-sample N` | A sample of fewer birds is too thin to use, and a load too small to give a weight. 10 by default, and at least 2. |
 
 It exits with 1 if it refuses the records, 2 for a wrong option or a file that it can't open, and 3
 if it can't write the ledger. A closed pipe, as with `| head`, ends it quietly with 141.
@@ -45,52 +45,120 @@ A CSV file, or `-` for standard input, with one row for every day, in order:
     2027-03-03,1,0,10.3,84 79 91 88 72 86 90 83 95 82
 
 `feed_kg` is what the whole flock ate that day. `weights_g` has each weighed bird's weight, with
-spaces between them, and is the only cell that may be empty. Other columns, such as notes, are ignored.
+spaces between them, and is the only one of these cells that may be empty. Other columns, such as
+notes, are ignored.
+
+Two optional columns, which come together, give the day's load of live birds: `shipped` is how many,
+and `shipped_kg` is their total weight. Empty means 0. A load is refused with its date unless it
+averages from 10 g to 200 kg a bird, and no birds means no kilograms.
 
 A quoted cell may span lines, but the check for stray quotes can then refuse a real note that looks
 like a record, such as "pens 1, 2, 3, 4". If it does, put the note on one line.
 
 A record is rejected with its date, and no ledger is printed, if:
 - It isn't for the next day.
-- It loses more birds than were alive.
+- It loses and ships more birds than were alive.
 - It has any weights, and its day began with no birds alive. Weights from the day that the last birds
-  are lost are used, and later records may still have feed.
+  are lost or shipped are used, and later records may still have feed.
 - Its heaviest weight is more than 8 times its lightest, even in a thin sample. Exactly 8 times is
   accepted, which leaves room for a real runt. This catches `15500` or `1 550` typed for `1550`. But
   one day is never compared with another, and a smaller slip, or a whole sample in the wrong unit, is
   still believed.
 
+## From placement to settlement
+examples/settled.csv follows 25,000 broilers for six weeks. Its last sample, its thinning and its
+final catch are these rows:
+
+    date,deaths,culls,feed_kg,weights_g,shipped,shipped_kg
+    2027-04-04,15,2,4350,2227 2053 2130 2332 2235 2294 2023 2254 1952 2332 2324 2127,,
+    2027-04-05,13,2,4410,,7000,15540
+    2027-04-11,8,5,3420,,17223,47540
+
+Leaving out the first 34 days,
+
+    tmp/flock examples/settled.csv --birds 25000 --weight 42
+
+prints
+
+    Date        Deaths  Culls  Shipped  Alive  Bird-days  Weighed  Uniformity  Weight g     Feed kg    Gain kg    FCR
+    2027-04-04      15      2        0  24320     861326       12      91.67%    2190.3   81340.000  52693.152  1.544
+    2027-04-05      13      2     7000  17305     885646        0         n/a    2220.0   85750.000  53416.672  1.605
+    2027-04-06      12      2        0  17291     902951        0         n/a   ~2310.0   88940.000  54974.883  1.618
+    2027-04-07       7      1        0  17283     920242        0         n/a   ~2400.1   92170.000  56531.817  1.630
+    2027-04-08       6      1        0  17276     937525        0         n/a   ~2490.1   95450.000  58088.047  1.643
+    2027-04-09      17      2        0  17257     954801        0         n/a   ~2580.2   98780.000  59643.648  1.656
+    2027-04-10      15      6        0  17236     972058        0         n/a   ~2670.2  102150.000  61197.520  1.669
+    2027-04-11       8      5    17223      0     989294        0         n/a    2760.3  105570.000  62749.526  1.682
+
+    Feed, gain and FCR (feed conversion) are running figures, and gain includes the lost birds'.
+    ~ is estimated between samples. n/a is unavailable: uniformity needs 10 birds weighed that day,
+    weight and gain need such a sample that day or later, and FCR also needs a gain above 1 mg a bird.
+    Shipped birds count at their own weight. A load of 10 birds also gives a weight, but no uniformity.
+
+    Birds            0 alive of 25000, with 626 dead, 151 culled and 24223 shipped
+    Bird-days        989294 through 2027-04-11
+    Feed conversion  1.682 through 2027-04-11, adjusted for losses
+    Uniformity       91.67% within 10% of the average on 2027-04-04
+    Shipped          63080.000 kg, averaging 2604.1 g after 40.3 days
+    Settlement       FCR 1.674, livability 96.89%
+
+Until the last bird has gone, the last line reads like `unavailable: 17305 still alive`. If no bird was
+shipped, the ledger has no Shipped column, and no lines about shipping. There are three limits:
+- A day's loads are added together. Enter their total birds and kilograms in that day's one row.
+- A wrong load within the range is believed.
+- Settlement assumes that the records begin at placement. Feed and losses before the first record
+  aren't in it.
+
 ## How it counts
-- **Bird-days.** A bird counts for the whole of the day on which it's lost. Alive is at the day's end.
+- **Bird-days.** A bird counts for the whole of the day on which it's lost or shipped. Alive is at
+  the day's end.
 - **Weight.** The starting weight is at the beginning of the first day, and a sample is at the end
   of its day. Between them, weight follows a straight line. A thin sample is left out, and nothing is
   projected past the last usable one. So a new sample fills in the days since the one before it.
-- **Gain** is what the living birds weigh, plus what the lost ones weighed, less what the flock weighed
-  at the start. A lost bird is taken to weigh the flock's average for the day it was lost.
+  On a day with no usable sample, a load of at least `--min-sample` birds stands in for one, with its
+  average. A usable sample always comes first, since thinning may pick the heavy birds.
+- **Gain** is what the living birds weigh, plus what the lost and shipped ones weighed, less what the
+  flock weighed at the start. A lost bird is taken to weigh the flock's average for the day it was
+  lost. A load counts at exactly its kilograms, however few its birds.
 - **Feed conversion (FCR)** is all the feed so far over that gain. A gain of up to 1 mg for each bird
   placed counts as none, since rounding the weights to the milligram can add that much.
-- **Uniformity** is for one day's sample. A bird exactly on the edge of the band is inside it.
+- **Uniformity** is for one day's sample. A bird exactly on the edge of the band is inside it. A load
+  never counts in it, in Weighed or in the rule of 8 times.
+- **Shipped** covers every load. Its days are the average over the shipped birds, with the first record
+  as day 1.
+- **Settlement** is what the grower is paid on. Its FCR is all the feed in the file over all the
+  kilograms shipped, with no credit for lost birds or the starting weight. Livability is the birds
+  shipped over those placed. Neither needs a sample or a gain.
 
 ## What's proved and what's tested
 Proved, for any records once they've been read:
-- They're rejected exactly when one isn't for the next day, loses more birds than were alive, has
-  weights on a day that began with no birds, or has a weight more than 8 times another. The rejection
-  has the first such record's date, the first of those reasons that's true of it, and the right numbers.
-- No day after the last birds are lost has a weight, a gain or an FCR. No usable sample's average is
+- They're rejected exactly when one isn't for the next day, loses and ships more birds than were
+  alive, has weights on a day that began with no birds, or has a sample weight more than 8 times
+  another. The rejection has the first such record's date, the first of those reasons that's true of
+  it, and the right numbers.
+- No day after the last birds have gone has a weight, a gain or an FCR. No usable sample's average is
   more than 8 times one of its birds, or less than an eighth of one.
-- Each day's living birds are those placed less those lost, and bird-days add up the birds that
-  began each day.
-- A sample's average is right to the nearest milligram. An estimate is the nearest milligram to the
-  line between the rounded weights around it, and is never outside them.
-- Each day's feed, gain, FCR and uniformity are as described above. A figure is unavailable just when
-  the key says that it is, and just then is it written as unavailable.
-- The summary's deaths, culls and bird-days cover every record, and its living, dead and culled birds
-  add up to those placed. Its FCR and uniformity are those of the latest usable sample's day.
-- Averages, estimates, uniformity and FCR are rounded to the nearest, with halves away from zero.
-- If no bird in a usable sample outweighed the start, no day has an FCR, whatever was lost. And if no
-  day's weight is below the start, losses never take away from the survivors' gain.
+- Each day's living birds are those placed less those lost and shipped, and bird-days add up the birds
+  that began each day.
+- A day's measured weight is its usable sample's average, or else its load's if that's large enough,
+  to the nearest milligram. An estimate is the nearest milligram to the line between the rounded
+  weights around it, and is never outside them. Only an estimate is written with `~`.
+- Each day's feed, gain, FCR and uniformity are as described above, so shipped birds count at exactly
+  the scale's weight. A figure is unavailable just when the key says that it is, and just then is it
+  written as unavailable.
+- The summary's deaths, culls, bird-days and Shipped figures cover every record, and its living, dead,
+  culled and shipped birds add up to those placed. Its FCR is for the latest measured weight, and its
+  uniformity for the latest usable sample.
+- There's a settlement just when birds were shipped and none is alive. Its FCR and livability are as
+  described above, no sample changes them, and livability is never over 100%.
+- Averages, estimates, uniformity, livability and FCR are rounded to the nearest, with halves away
+  from zero.
+- If no bird in a usable sample and no load's average outweighed the start, no day has an FCR, whatever
+  was lost. And if no day's weight and no load's average is below the start, losing and shipping birds
+  never takes away from the survivors' gain.
 
 Also proved:
+- The check on a load passes exactly those that average from 10 g to 200 kg a bird, or are empty.
 - The function that writes weights, feed, gain and FCR rounds in that same way, and writes the right
   digits for the number that it's given.
 - No file, with any options that are accepted, can make reading the records, working out the figures
@@ -100,12 +168,12 @@ Also proved:
 The proofs stop at the figures. Gain is exact for weights that are already rounded to the milligram,
 and not for the unrounded averages. These are only tested:
 - **Rounding never gives an FCR to a flock that gained nothing.** Generated flocks are compared with
-  their gain in exact fractions.
+  their gain in exact fractions. They ship no birds, and loads have just one example.
 - **Reading the options and the CSV rightly.** Generated records are read back from untidy layouts,
   and damaged files are tried. Files with stray quotes and other slips have to be refused, or have
   every day read.
 - **Putting each figure in its place,** with the right decimals and words. The table, the summary and
   a rejection's message are compared with a model that follows each bird, on generated options and
-  records for up to 60 birds. The example above is a test too.
+  records for up to 60 birds. The examples above are tests too.
 - **Files, pipes and exit codes.** Scripts also run the built program on a century of records, and on
   the largest counts and weights.

@@ -5,6 +5,7 @@ import ./model
 const header = "date,deaths,culls,feed_kg,weights_g\n"
 const load_header = "date,deaths,culls,feed_kg,weights_g,shipped,shipped_kg\n"
 const broilers: [u8] = embed "../examples/broilers.csv"
+const settled: [u8] = embed "../examples/settled.csv"
 const readme: [u8] = embed "../README.md"
 const ten_weights = "53 55 60 60 60 60 60 60 65 67"
 
@@ -200,12 +201,23 @@ test "an option with too many decimals is refused, and not rounded" with scenari
   })
 }
 
+fn indented(lines: [Str]) -> Text {
+  lines.map(line => if line == "" { "" } else { "    {line}" }).join("\n")
+}
+
 test "the README's example prints what it says" with scenarios {
   with_records("", () => {
     printed = run_command("- --birds 500 --weight 42", broilers)
     expect printed.exit_code == 0 and printed.stdout.lines().size == 18
-    indented = printed.stdout.lines().map(line => if line == "" { "" } else { "    {line}" })
-    expect readme.contains(indented.join("\n"))
+    expect readme.contains(indented(printed.stdout.lines()))
+  })
+}
+
+test "the README's settled flock prints what it says" with scenarios {
+  with_records("", () => {
+    lines = run_command("- --birds 25000 --weight 42", settled).stdout.lines()
+    expect lines.size == 55
+    expect readme.contains(indented(lines[..1]) + "\n" + indented(lines[35..]))
   })
 }
 
