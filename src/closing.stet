@@ -79,6 +79,7 @@ spec fn is_settlement(settlement: Settlement?, placed: Int, records: [Record]) -
 // Returns none if there are no entries.
 pub fn summarize(placed: Placed, entries: [Entry]) -> Closing? {
   proved require entries.size <= max_days
+  claim never panics
 
   last = try entries.last()
   shipped = shipping.total(entries.map(entry => entry.record.load))
@@ -114,15 +115,29 @@ fn latest_sampled(entries: [Entry]) -> SampledDay? {
 pub proof fn agrees_with_records(setup: Setup, records: [Record], entries: [Entry]) {
   require has_counts(entries, setup, records) and entries.size <= max_days
   require every entry in entries { has_sample(entry, setup) and has_measured(entry, setup) }
+  claim (summarize(setup.placed, entries) is none) == (records.size == 0)
+  claim if summarize(setup.placed, entries) is some(closing) {
+    is_closing_count(closing, setup.placed, records)
+  }
 
-  spec summary = summarize(setup.placed, entries)
-  claim (summary is none) == (records.size == 0)
-  claim if summary is some(closing) { is_closing_count(closing, setup.placed, records) }
-  claim if summary is some(closing) { is_latest_measured(closing.measured, setup, entries) }
-  claim if summary is some(closing) { is_latest_sampled(closing.sampled, setup, entries) }
-  claim if summary is some(closing) { is_settlement(closing.settlement, setup.placed, records) }
+  claim if summarize(setup.placed, entries) is some(closing) {
+    is_latest_measured(closing.measured, setup, entries)
+  }
+
+  claim if summarize(setup.placed, entries) is some(closing) {
+    is_latest_sampled(closing.sampled, setup, entries)
+  }
+}
+
+// So does its settlement, in which no sample has a part.
+pub proof fn settlement_agrees_with_records(setup: Setup, records: [Record], entries: [Entry]) {
+  require has_counts(entries, setup, records) and entries.size <= max_days
+  claim if summarize(setup.placed, entries) is some(closing) {
+    is_settlement(closing.settlement, setup.placed, records)
+  }
 
   spec daily = entries.map(entry => entry.record.load)
+  prove daily.sum(load => load.birds) == records.sum(record => record.load.birds)
   prove daily.sum(load => load.weight.units) == records.sum(record => record.load.weight.units)
   prove entries.sum(entry => i128(entry.record.feed.units))
     == records.sum(record => record.feed.units)
@@ -131,13 +146,20 @@ pub proof fn agrees_with_records(setup: Setup, records: [Record], entries: [Entr
 // A grower is never settled while a bird is alive, or for more birds than were placed.
 pub proof fn settles_only_an_empty_house(setup: Setup, records: [Record], entries: [Entry]) {
   require has_counts(entries, setup, records) and entries.size <= max_days
-  require every entry in entries { has_sample(entry, setup) and has_measured(entry, setup) }
   claim if summarize(setup.placed, entries)?.settlement is some(figures) {
     records.sum(record => record.deaths + record.culls + record.load.birds) == setup.placed
       and 0 <= figures.livability_hundredths <= 10_000
   }
 
-  agrees_with_records(setup, records, entries)
+  settlement_agrees_with_records(setup, records, entries)
+  if summarize(setup.placed, entries)?.settlement is some(figures) {
+    bound_livability(figures, setup.placed, records)
+  }
+}
+
+proof fn bound_livability(figures: Settlement, placed: Placed, records: [Record]) {
+  require is_settlement(figures, placed, records)
+  claim 0 <= figures.livability_hundredths <= 10_000
 }
 
 // Two ledgers with the same birds, feed and loads are settled alike, whatever their samples and

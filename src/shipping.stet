@@ -68,10 +68,6 @@ pub fn settle(shipped: Shipped, placed: Placed, alive: Birds, feed_grams: i128) 
       and is_rounded(figures.livability_hundredths, 10_000 * shipped.birds, placed)
   }
 
-  claim if result is some(figures) and shipped.birds <= placed {
-    0 <= figures.livability_hundredths <= 10_000
-  }
-
   if alive > 0 { return none }
   Settlement {
     ratio_thousandths: (feed_grams * 1000).div_round(shipped.grams, :half_up) else never,
