@@ -137,7 +137,6 @@ pub fn build(setup: Setup, records: [Record]) -> List<Entry> {
   })
 
   prove every at in 0..records.size { is_near_every_bird(entries[at]) } by {
-    prove is_possible(setup.placed, records, at)
     if samples[at] is some(summary) {
       sample.average_is_among_weights(summary, records[at].weights, setup.tolerance)
     }
@@ -145,7 +144,6 @@ pub fn build(setup: Setup, records: [Record]) -> List<Entry> {
 
   // The weights end on a day with a sample or a load, so it and all before it began with birds.
   prove every at in 0..weights.size { alive_after(setup.placed, records[..at]) > 0 } by {
-    prove is_possible(setup.placed, records, weights.size - 1)
     census.alive_never_rises(setup.placed, records, at, weights.size - 1)
   }
 

@@ -38,9 +38,6 @@ pub fn total(daily: [Load]) -> Shipped? {
 
   var birds: i128 = 0, grams: i128 = 0, days: i128 = 0
   for at, load in daily {
-    invariant birds == daily[..at].sum(earlier => earlier.birds)
-    invariant grams == daily[..at].sum(earlier => earlier.weight.units)
-    invariant days == days_kept(daily[..at])
     invariant 0 <= 10 * birds <= grams <= at * max_units and birds <= days <= birds * max_days
 
     birds += load.birds
