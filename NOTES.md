@@ -19,6 +19,8 @@ None.
 10. A record that can be read, is for the next day and breaks none of 1, 8 and 9 is never rejected.
 11. Shipped birds count at exactly the scale's weight, never at a sample's or an estimate.
 12. No settlement is shown while a bird is alive, and no sample changes it.
+13. Asking for the last days changes no other figure or line.
+14. The period of the last days has the feed of each of its days once, and of no other day.
 
 ## Other rules that a user would notice
 - Any gain above 1 mg a bird is divided by, however large the FCR. So chicks that have barely grown
@@ -33,6 +35,9 @@ None.
 - The summary's feed conversion is for the latest day with a measured weight, and its uniformity for
   the latest usable sample, each with its date. If there's no gain on that day, an earlier day's ratio
   isn't shown in its place.
+- Recent FCR needs a gain in its own period, whatever the flock gained before, so it may be
+  unavailable when Feed conversion isn't, or the other way round. With no gain, it reads
+  `unavailable: no weight was gained from 2027-03-03 through 2027-03-04`.
 - A sample may be larger than the flock, as when a platform scale weighs a bird twice. Feed isn't
   checked against the birds alive, and still counts when none are left, in the settlement too.
 - Columns may be in any order, and headings in either case. Blank rows and spaces around cells are
