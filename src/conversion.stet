@@ -97,7 +97,7 @@ pub fn running_totals(
   days
 }
 
-fn ratio(feed_grams: i128, gain_milligrams: i128, placed: Birds) -> i128? {
+pub fn ratio(feed_grams: i128, gain_milligrams: i128, placed: Birds) -> i128? {
   proved require 0 <= feed_grams <= max_days * max_units
   claim is_ratio(result, feed_grams, gain_milligrams, placed)
 

@@ -5,6 +5,7 @@ pub type Kilograms = Decimal(3)  // Its units are grams.
 
 pub type Birds = Int where it >= 0, "can't be negative"
 pub type Placed = Int where it >= 1, "must be at least 1"  // The birds that a flock starts with.
+pub type Days = Int where it >= 1, "must be at least 1"  // The length of a period.
 pub type Weight = Grams where it > 0, "must be more than 0"  // Of one bird.
 pub type Amount = Kilograms where it >= 0, "can't be negative"  // Of feed, or of live birds.
 

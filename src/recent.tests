@@ -1,0 +1,66 @@
+import ./fixtures { date, day }
+import ./ledger { Setup }
+import ./records { Record }
+import ./units { Weight }
+
+// For 10 birds of 100 g, of which two make a sample.
+const setup = Setup { placed: 10, start_weight: 100, min_sample: 2, tolerance: 10 }
+
+fn last_days(records: [Record], days: Days) -> Period? {
+  period(setup.placed, ledger.build(setup, records), days)
+}
+
+fn days_from(first: Int, last: Int, ratio_thousandths: i128?) -> Period {
+  Period { from: date(first), through: date(last), ratio_thousandths }
+}
+
+test "the period ends on the latest measured weight, and goes back no further than the records" {
+  // The flock gains 1 kg a day.
+  records = [
+    day(1, feed: 1),
+    day(2, feed: 2),
+    day(3, feed: 4, weights: [400, 400]),
+    day(4, feed: 8, weights: [900]),
+  ]
+
+  expect last_days(records, 1) == days_from(3, 3, 4000)
+  expect last_days(records, 2) == days_from(2, 3, 3000)
+  expect last_days(records, each(3, 4, Int.max_value())) == days_from(1, 3, 2333)
+}
+
+test "lost and shipped birds count for what they gained in the period" {
+  records = [
+    day(1, deaths: 1, feed: 9, weights: [200, 200], shipped: 1, kg: 0.5),
+    day(2, culls: 2, feed: 1, shipped: 1, kg: 0.35),
+    day(3, feed: 1.7, shipped: 5, kg: 2),
+  ]
+
+  // Two birds gain 100 g each, one gains 150 g, and five gain 200 g.
+  expect last_days(records, 2) == days_from(2, 3, 2000)
+}
+
+test "a period with no gain has no ratio, though the flock has one" {
+  weight: Weight = each(150, 200, 200.001)
+  records = [day(1, feed: 1, weights: [200, 200]), day(2, feed: 1, weights: [weight, weight])]
+  expect last_days(records, 1) == days_from(2, 2, none)
+  expect last_days(records, 2)?.ratio_thousandths is not none
+}
+
+test "a period may have a ratio, though the flock has none" {
+  records = [day(1, feed: 1, weights: [50, 50]), day(2, feed: 1, weights: [90, 90])]
+  expect last_days(records, 1) == days_from(2, 2, 2500)
+  expect last_days(records, 2) == days_from(1, 2, none)
+}
+
+test "a period's ratio needs a gain of more than a milligram for each bird that was placed" {
+  records = [
+    day(1, weights: [200, 200]),
+    day(2, deaths: 1, feed: 1, weights: [200.002, 200.002]),
+    day(3, weights: [200.001, 200.001]),
+  ]
+
+  expect last_days(records, 2) == days_from(2, 3, 90_909_091)
+}
+
+expect last_days([day(1, feed: 1, weights: [200], shipped: 1, kg: 0.2)], 1) is none
+expect last_days([], 1) is none
