@@ -5,7 +5,7 @@ import system
 import ./ledger
 import ./records
 import ./report
-import ./units { Placed, SampleSize, Tolerance, Weight }
+import ./units { Days, Placed, SampleSize, Tolerance, Weight }
 
 // Prints a flock's ledger from its daily records.
 data Options {
@@ -16,10 +16,11 @@ data Options {
   weight: Weight,               // their average weight at the start, in grams
   within: Tolerance = 10,       // a uniform bird is within this percentage of its sample's average
   min_sample: SampleSize = 10,  // a sample of fewer birds is too thin to use
+  last: Days?,                  // also show the feed conversion of the last DAYS days alone
 }
 
 Options is cli.Cli {
-  file as "FILE", weight as "--weight GRAMS", within as "--within PERCENT"
+  file as "FILE", weight as "--weight GRAMS", within as "--within PERCENT", last as "--last DAYS"
 }
 
 fn ledger_text(options: Options, input: [u8]) -> Text {
@@ -33,7 +34,7 @@ fn ledger_text(options: Options, input: [u8]) -> Text {
     tolerance: options.within,
   }
 
-  report.render(setup, ledger.build(setup, records.parse(text)))
+  report.render(setup, ledger.build(setup, records.parse(text)), options.last)
 }
 
 type NotText {}

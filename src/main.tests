@@ -460,6 +460,169 @@ test "a flock with no measured weight is still settled" with scenarios {
   })
 }
 
+const four_days = """
+  2027-03-01,0,0,5,
+  2027-03-02,0,0,6,135 145
+  2027-03-03,2,0,8,
+  2027-03-04,0,1,10,230 250
+
+  """
+
+test "the last days' feed conversion comes straight after the flock's" with scenarios {
+  (days, figure) = each((2, "1.818 from 2027-03-03"), (30, "1.457 from 2027-03-01"))
+  with_records(four_days, () => {
+    expect flock("in.csv --min-sample 2 --last {days}") == CommandResult {
+      stdout: """
+        Date        Deaths  Culls  Alive  Bird-days  Weighed  Uniformity  Weight g  Feed kg  Gain kg    FCR
+        2027-03-01       0      0    100        100        0         n/a     ~90.0    5.000    5.000  1.000
+        2027-03-02       0      0    100        200        2     100.00%     140.0   11.000   10.000  1.100
+        2027-03-03       2      0     98        300        0         n/a    ~190.0   19.000   15.000  1.267
+        2027-03-04       0      1     97        398        2     100.00%     240.0   29.000   19.900  1.457
+
+        Feed, gain and FCR (feed conversion) are running figures, and gain includes the lost birds'.
+        ~ is estimated between samples. n/a is unavailable: uniformity needs 2 birds weighed that day,
+        weight and gain need such a sample that day or later, and FCR also needs a gain above 1 mg a bird.
+
+        Birds            97 alive of 100, with 2 dead and 1 culled
+        Bird-days        398 through 2027-03-04
+        Feed conversion  1.457 through 2027-03-04, adjusted for losses
+        Recent FCR       {figure} through 2027-03-04
+        Uniformity       100.00% within 10% of the average on 2027-03-04
+
+        """,
+    }
+  })
+}
+
+test "the last days end on a measured weight, and may follow an estimate" with scenarios {
+  with_records(four_days + "2027-03-05,1,0,12,\n2027-03-06,0,0,13,400\n", () => {
+    expect flock("in.csv --min-sample 2 --last 1") == CommandResult {
+      stdout: """
+        Date        Deaths  Culls  Alive  Bird-days  Weighed  Uniformity  Weight g  Feed kg  Gain kg    FCR
+        2027-03-01       0      0    100        100        0         n/a     ~90.0    5.000    5.000  1.000
+        2027-03-02       0      0    100        200        2     100.00%     140.0   11.000   10.000  1.100
+        2027-03-03       2      0     98        300        0         n/a    ~190.0   19.000   15.000  1.267
+        2027-03-04       0      1     97        398        2     100.00%     240.0   29.000   19.900  1.457
+        2027-03-05       1      0     96        495        0         n/a       n/a   41.000      n/a    n/a
+        2027-03-06       0      0     96        591        1         n/a       n/a   54.000      n/a    n/a
+
+        Feed, gain and FCR (feed conversion) are running figures, and gain includes the lost birds'.
+        ~ is estimated between samples. n/a is unavailable: uniformity needs 2 birds weighed that day,
+        weight and gain need such a sample that day or later, and FCR also needs a gain above 1 mg a bird.
+
+        Birds            96 alive of 100, with 3 dead and 1 culled
+        Bird-days        591 through 2027-03-06
+        Feed conversion  1.457 through 2027-03-04, adjusted for losses
+        Recent FCR       2.041 from 2027-03-04 through 2027-03-04
+        Uniformity       100.00% within 10% of the average on 2027-03-04
+
+        """,
+    }
+  })
+}
+
+test "the last days may have loads, and end on one" with scenarios {
+  rows: List<Text> = [
+    "2027-03-01,0,0,15,2050 2150,,",
+    "2027-03-02,1,0,18,,30,69",
+    "2027-03-03,0,0,14,,,",
+    "2027-03-04,0,1,15,,68,170",
+  ]
+  with_records("", () => {
+    expect ship("--birds 100 --weight 2000 --min-sample 2 --last 3", rows) == CommandResult {
+      stdout: """
+        Date        Deaths  Culls  Shipped  Alive  Bird-days  Weighed  Uniformity  Weight g  Feed kg  Gain kg    FCR
+        2027-03-01       0      0        0    100        100        2     100.00%    2100.0   15.000   10.000  1.500
+        2027-03-02       1      0       30     69        200        0         n/a    2300.0   33.000   30.000  1.100
+        2027-03-03       0      0        0     69        269        0         n/a   ~2400.0   47.000   36.900  1.274
+        2027-03-04       0      1       68      0        338        0         n/a    2500.0   62.000   43.800  1.416
+
+        Feed, gain and FCR (feed conversion) are running figures, and gain includes the lost birds'.
+        ~ is estimated between samples. n/a is unavailable: uniformity needs 2 birds weighed that day,
+        weight and gain need such a sample that day or later, and FCR also needs a gain above 1 mg a bird.
+        Shipped birds count at their own weight. A load of 2 birds also gives a weight, but no uniformity.
+
+        Birds            0 alive of 100, with 1 dead, 1 culled and 98 shipped
+        Bird-days        338 through 2027-03-04
+        Feed conversion  1.416 through 2027-03-04, adjusted for losses
+        Recent FCR       1.391 from 2027-03-02 through 2027-03-04
+        Uniformity       100.00% within 10% of the average on 2027-03-01
+        Shipped          239.000 kg, averaging 2438.8 g after 3.4 days
+        Settlement       FCR 0.259, livability 98.00%
+
+        """,
+    }
+  })
+}
+
+test "the last days' gain is worked out before it's rounded for printing" with scenarios {
+  with_records("2027-03-01,0,0,0.002,40.4 40.4\n2027-03-02,0,0,0.003,42 42\n", () => {
+    expect run_command("in.csv --birds 1 --weight 40 --min-sample 2 --last 1") == CommandResult {
+      stdout: """
+        Date        Deaths  Culls  Alive  Bird-days  Weighed  Uniformity  Weight g  Feed kg  Gain kg    FCR
+        2027-03-01       0      0      1          1        2     100.00%      40.4    0.002    0.000  5.000
+        2027-03-02       0      0      1          2        2     100.00%      42.0    0.005    0.002  2.500
+
+        Feed, gain and FCR (feed conversion) are running figures, and gain includes the lost birds'.
+        ~ is estimated between samples. n/a is unavailable: uniformity needs 2 birds weighed that day,
+        weight and gain need such a sample that day or later, and FCR also needs a gain above 1 mg a bird.
+
+        Birds            1 alive of 1, with 0 dead and 0 culled
+        Bird-days        2 through 2027-03-02
+        Feed conversion  2.500 through 2027-03-02, adjusted for losses
+        Recent FCR       1.875 from 2027-03-02 through 2027-03-02
+        Uniformity       100.00% within 10% of the average on 2027-03-02
+
+        """,
+    }
+  })
+}
+
+test "the last days have no FCR if no day has a measured weight" with scenarios {
+  with_records("2027-03-01,0,0,5,\n2027-03-02,1,0,6,135 145\n", () => {
+    expect flock("in.csv --last 7") == CommandResult {
+      stdout: """
+        Date        Deaths  Culls  Alive  Bird-days  Weighed  Uniformity  Weight g  Feed kg  Gain kg  FCR
+        2027-03-01       0      0    100        100        0         n/a       n/a    5.000      n/a  n/a
+        2027-03-02       1      0     99        200        2         n/a       n/a   11.000      n/a  n/a
+
+        Feed, gain and FCR (feed conversion) are running figures, and gain includes the lost birds'.
+        ~ is estimated between samples. n/a is unavailable: uniformity needs 10 birds weighed that day,
+        weight and gain need such a sample that day or later, and FCR also needs a gain above 1 mg a bird.
+
+        Birds            99 alive of 100, with 1 dead and 0 culled
+        Bird-days        200 through 2027-03-02
+        Feed conversion  unavailable: no sample has 10 birds or more (see --min-sample)
+        Recent FCR       unavailable: no sample has 10 birds or more (see --min-sample)
+        Uniformity       unavailable: no sample has 10 birds or more (see --min-sample)
+
+        """,
+    }
+  })
+}
+
+test "the last days have no FCR if no weight was gained in them" with scenarios {
+  with_records(four_days + "2027-03-05,0,0,12,{each("230 250", "220 240")}\n", () => {
+    expect flock("in.csv --min-sample 2 --last 1").stdout.contains(
+      "\nRecent FCR       unavailable: no weight was gained from 2027-03-05 through 2027-03-05\n"
+    )
+  })
+}
+
+test "the last days are a whole number, 1 or more" with scenarios {
+  with_records(four_days, () => {
+    outcome = flock("in.csv --min-sample 2 --last {each("0", "-1", "1.5", "7d", "week", "")}")
+    expect outcome.exit_code == 2 and outcome.stdout == "" and outcome.stderr.contains("--last")
+    expect run_command("--help").stdout.contains("--last DAYS")
+  })
+}
+
+test "asking for the last days changes nothing if there's no ledger" with scenarios {
+  with_records(each("", "2027-03-01,101,0,1,\n", "2027-03-01,x,0,1,\n"), () => {
+    expect flock("in.csv --last 7") == flock("in.csv")
+  })
+}
+
 fn expect_as_modeled(drawn: model.Flock) {
   with_records("", () => {
     printed = run_command("- {drawn.options()}", drawn.csv())

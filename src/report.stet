@@ -3,8 +3,9 @@ import unicode
 import ./census { max_days }
 import ./closing { Closing, MeasuredDay, SampledDay }
 import ./ledger { Entry, Setup }
+import ./recent { Period }
 import ./shipping { Shipped }
-import ./units { is_rounded }
+import ./units { Days, is_rounded }
 
 const unavailable = "n/a"
 
@@ -23,12 +24,22 @@ table Column | heading: Str | alignment: unicode.Align {
   conversion | "FCR"        | :right
 }
 
-pub fn render(setup: Setup, entries: [Entry]) -> Text {
+pub fn render(setup: Setup, entries: [Entry], last_days: Days?) -> Text {
   proved require entries.size <= max_days
 
   flock = closing.summarize(setup.placed, entries) else return "There are no daily records yet.\n"
   has_shipped = flock.shipped is not none
-  [daily_table(entries, has_shipped), key(setup, has_shipped), summary(setup, flock)].join("\n")
+  recent_line = if last_days is some(days) {
+    "Recent FCR       {closing_recent(setup, recent.period(setup.placed, entries, days))}\n"
+  } else {
+    ""
+  }
+
+  [
+    daily_table(entries, has_shipped),
+    key(setup, has_shipped),
+    summary(setup, flock, recent_line),
+  ].join("\n")
 }
 
 fn daily_table(entries: [Entry], has_shipped: Bool) -> Text {
@@ -85,15 +96,16 @@ fn key(setup: Setup, has_shipped: Bool) -> Text {
   lines
 }
 
-fn summary(setup: Setup, flock: Closing) -> Text {
+fn summary(setup: Setup, flock: Closing, recent_line: Str) -> Text {
   gone = census.departures(flock.deaths, flock.culls, flock.shipped?.birds else 0)
   var lines = """
     Birds            {flock.alive} alive of {setup.placed}, with {gone}
     Bird-days        {flock.bird_days} through {flock.date}
     Feed conversion  {closing_conversion(setup, flock.measured)}
-    Uniformity       {closing_uniformity(setup, flock.sampled)}
 
     """
+  lines.add(recent_line)
+  lines.add("Uniformity       {closing_uniformity(setup, flock.sampled)}\n")
   if flock.shipped is some(shipped) {
     lines.add("Shipped          {closing_shipped(shipped)}\n")
     lines.add("Settlement       {closing_settlement(flock)}\n")
@@ -108,6 +120,15 @@ fn closing_conversion(setup: Setup, measured: MeasuredDay?) -> Text {
   day = measured else return too_thin(setup)
   ratio = day.ratio_thousandths else return "unavailable: no weight was gained through {day.date}"
   "{fixed_point(ratio, 3, shown: 3)} through {day.date}, adjusted for losses"
+}
+
+fn closing_recent(setup: Setup, period: Period?) -> Text {
+  claim result.starts_with("unavailable") == (period?.ratio_thousandths is none)
+
+  days = period else return too_thin(setup)
+  dates = "from {days.from} through {days.through}"
+  ratio = days.ratio_thousandths else return "unavailable: no weight was gained {dates}"
+  "{fixed_point(ratio, 3, shown: 3)} {dates}"
 }
 
 fn closing_uniformity(setup: Setup, sampled: SampledDay?) -> Text {
