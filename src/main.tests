@@ -655,6 +655,27 @@ test "the model is matched through thinnings and a final catch" (drawn: model.Fl
   expect_as_modeled(drawn.counted_with_care(has_final_catch: each(false, true)).weighed_with_care())
 }
 
+test "the last days add the model's line, and change nothing else" (
+  drawn: model.Flock,
+  days: model.DayNumber,
+) with scenarios {
+  careful = drawn.counted_with_care(has_final_catch: each(false, true)).weighed_with_care()
+  birds = each(drawn, careful, careful.unshipped())
+  with_records("", () => {
+    plain = run_command("- {birds.options()}", birds.csv())
+    var expected = ""
+    for line in plain.stdout.lines() {
+      expected.add("{line}\n")
+      if line.starts_with("Feed conversion  ") {
+        expected.add("Recent FCR       {birds.recent(days)}\n")
+      }
+    }
+
+    expect run_command("- {birds.options()} --last {days}", birds.csv())
+      == CommandResult { ..plain, stdout: expected }
+  })
+}
+
 test "damaged records are read or refused, and never cause a panic" (position: u16, new_byte: u8?)
     with scenarios {
   var input = concat([header, "2027-03-01,2,1,1.5,\n2027-03-02,0,0,2,{ten_weights}\n"])

@@ -8,7 +8,7 @@ type Whole = Int where 0 <= it <= 100
 type Thousandths = Int where 0 <= it <= 999
 type Offset = Int where -10 <= it <= 30
 type Smallest = Int where 2 <= it <= 12
-type DayNumber = Int where 1 <= it <= 40
+pub type DayNumber = Int where 1 <= it <= 40
 
 // Weights near the start give gains of either sign, halves to round, and birds on the band's edge.
 type Reading = grams_over(Offset) | milligrams_over(Offset) | band_edge(Bool) | milligrams(Positive)
@@ -195,6 +195,31 @@ pub fn Flock.outcome(self) -> Outcome {
   :ledger(rows, summary)
 }
 
+// What Recent FCR says, if there's a ledger. It follows just the birds that began the period, and
+// uses no running figure.
+pub fn Flock.recent(self, days: Int) -> Text {
+  var last = @days.size
+  while @measured(last) is none { last -= 1 }
+  if last == 0 {
+    return "unavailable: no sample has {@min_sample()} birds or more (see --min-sample)"
+  }
+
+  first = if days < last { last - days + 1 } else { 1 }
+  began = @placed - @days[..first - 1].sum(day => day.deaths + day.culls + day.shipped())
+  var left = began, feed: i128 = 0, gained = -began * @known_milligrams(first - 1)
+  for today in first..=last {
+    day = @days[today - 1]
+    feed += grams(day.feed)
+    gained += (day.deaths + day.culls) * @known_milligrams(today) + 1000 * @shipped_grams(today)
+    left -= day.deaths + day.culls + day.shipped()
+  }
+
+  gained += left * @known_milligrams(last)
+  dates = "from {date(@day_number(first))} through {date(@day_number(last))}"
+  if gained <= @placed { return "unavailable: no weight was gained {dates}" }
+  "{decimal(feed * 1000, gained, 3)} {dates}"
+}
+
 fn tally(dead: Int, culled: Int, shipped: Int) -> Text {
   if shipped > 0 {
     "{dead} dead, {culled} culled and {shipped} shipped"
@@ -284,6 +309,10 @@ fn Flock.milligrams(self, day: Int) -> i128? {
   from = try @measured(before)
   to = try @measured(after)
   nearest(from * (after - before) + (to - from) * (day - before), after - before)
+}
+
+fn Flock.known_milligrams(self, day: Int) -> i128 {
+  @milligrams(day) else panic("it's no later than a measured day")
 }
 
 fn Flock.uniformity(self, day: Int) -> Text {
