@@ -24,7 +24,9 @@ None.
 
 ## Other rules that a user would notice
 - Any gain above 1 mg a bird is divided by, however large the FCR. So chicks that have barely grown
-  show a huge one, even beside a gain of 0.000 kg.
+  show a huge one, even beside a gain of 0.000 kg. There's one exception, which keeps rule 7. If the
+  day before Recent FCR's period has an estimated weight, or an average that had to be rounded, the
+  period also needs 2 mg for each bird that began it, since rounding alone can add nearly that much.
 - Feed, weights and loads take up to 3 decimals, and the percentage up to 2. More are refused, not
   rounded, unless they're zeros.
 - Average and estimated weights are rounded to the milligram before the gain is worked out, which can

@@ -1,5 +1,6 @@
 import time
 import ./fixtures { day }
+import ./recent
 import ./units { Grams }
 
 const setup = Setup { placed: 10, start_weight: 40, min_sample: 3, tolerance: 10 }
@@ -48,14 +49,17 @@ fn exact_growth(records: [Record]) -> List<Int> {
   grown
 }
 
-test "an FCR needs a gain before any rounding, and 2 mg a bird is enough" (days: [FlatDay; 5]) {
-  records = List.filled_by(days.size, at => {
+fn flat_records(days: [FlatDay]) -> List<Record> {
+  List.filled_by(days.size, at => {
     offsets = days[at].weighed.filter_map(offset => offset)
     weights: List<Weight> =
       offsets.map(offset => Weight(Grams.units(setup.start_weight.units + offset)))
     day(at + 1, deaths: days[at].deaths, feed: 1, weights: weights)
   })
+}
 
+test "an FCR needs a gain before any rounding, and 2 mg a bird is enough" (days: [FlatDay; 5]) {
+  records = flat_records(days)
   entries = build(setup, records)
   var alive: Int = setup.placed, gained_by_lost = 0
   for at, grown in exact_growth(records) {
@@ -65,6 +69,21 @@ test "an FCR needs a gain before any rounding, and 2 mg a bird is enough" (days:
     has_ratio = entries[at].totals.ratio_thousandths is not none
     if gain <= 0 { expect not has_ratio }
     if gain >= 2 * parts * setup.placed { expect has_ratio }
+  }
+}
+
+test "a recent FCR needs such a gain in its period, and 4 mg a bird is enough" (
+  days: [FlatDay; 5],
+) {
+  records = flat_records(days)
+  entries = build(setup, records)
+  grown = [0] + exact_growth(records)
+  var gain = 0
+  for at in reverse 0..grown.size - 1 {
+    gain += (entries[at].count.alive + records[at].deaths) * (grown[at + 1] - grown[at])
+    period = recent.period(setup.placed, entries, grown.size - 1 - at)
+    if gain <= 0 { expect period?.ratio_thousandths is none }
+    if gain >= 4 * parts * setup.placed { expect period?.ratio_thousandths is not none }
   }
 }
 

@@ -216,7 +216,10 @@ pub fn Flock.recent(self, days: Int) -> Text {
 
   gained += left * @known_milligrams(last)
   dates = "from {date(@day_number(first))} through {date(@day_number(last))}"
-  if gained <= @placed { return "unavailable: no weight was gained {dates}" }
+  if gained <= @placed or (gained < 2 * began and not @is_exact(first - 1)) {
+    return "unavailable: no weight was gained {dates}"
+  }
+
   "{decimal(feed * 1000, gained, 3)} {dates}"
 }
 
@@ -295,6 +298,15 @@ fn Flock.measured(self, day: Int) -> i128? {
   if weights.size >= @min_sample() { return nearest(weights.sum(), weights.size) }
   shipped = @days[day - 1].shipped()
   if shipped < @min_sample() { none } else { nearest(1000 * @shipped_grams(day), shipped) }
+}
+
+// Whether the day has a measured weight that needed no rounding.
+fn Flock.is_exact(self, day: Int) -> Bool {
+  if day == 0 { return true }
+  weights = @weighed(day)
+  if weights.size >= @min_sample() { return weights.sum() % weights.size == 0 }
+  shipped = @days[day - 1].shipped()
+  shipped >= @min_sample() and 1000 * @shipped_grams(day) % shipped == 0
 }
 
 fn Flock.milligrams(self, day: Int) -> i128? {

@@ -16,12 +16,31 @@ pub fn period(placed: Placed, entries: [Entry], days: Days) -> Period? {
   last = try entries.find_last_where(entry => entry.measured is not none)
   first = max(last + 1 - days, 0)
   (feed_before, gain_before) = totals_after(entries[..first])
-  (feed, gain) = totals_after(entries[..last + 1])
+  (feed_through, gain_through) = totals_after(entries[..last + 1])
+  (feed, gain) = (feed_through - feed_before, gain_through - gain_before)
+  is_doubtful = first > 0 and may_be_rounding(gain, entries[first - 1])
   Period {
     from: entries[first].record.date,
     through: entries[last].record.date,
-    ratio_thousandths: conversion.ratio(feed - feed_before, gain - gain_before, placed),
+    ratio_thousandths: if is_doubtful { none } else { conversion.ratio(feed, gain, placed) },
   }
+}
+
+// `conversion.ratio` allows a milligram a bird for rounding the weights that a gain ends at. If the
+// weight that it starts from was rounded too, that can add almost another.
+fn may_be_rounding(gain_milligrams: i128, day_before: Entry) -> Bool {
+  gain_milligrams < 2 * i128(day_before.count.alive) and not has_exact_weight(day_before)
+}
+
+// Whether the day's weight was measured, and came to a whole number of milligrams.
+fn has_exact_weight(entry: Entry) -> Bool {
+  (weights, load) = (entry.record.weights, entry.record.load)
+  average = i128((entry.measured else return false).units)
+  if entry.sample is none {
+    return average * load.birds == i128(load.weight.units) * 1000
+  }
+
+  average * weights.size == weights.sum(weight => i128(weight.units))
 }
 
 // The running feed in grams and gain in milligrams. Before the first record, both are 0.

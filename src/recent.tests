@@ -62,5 +62,51 @@ test "a period's ratio needs a gain of more than a milligram for each bird that 
   expect last_days(records, 2) == days_from(2, 3, 90_909_091)
 }
 
+test "there's no ratio when only the rounding at both ends of the period makes a gain" {
+  // The day before is a third of a milligram over 100 g, which is rounded down. Then 8 birds are
+  // lost at 100 g and 2 reach 100.0015 g, and both are rounded up. So a loss looks like 12 mg
+  // gained.
+  records = [
+    day(1, weights: [100, 100, 100.001]),
+    day(2, feed: 1, weights: [99.998, 99.999]),
+    day(3, deaths: 8, feed: 1),
+    day(4, feed: 1, weights: [100.001, 100.002]),
+  ]
+
+  expect last_days(records, 3) == days_from(2, 4, none)
+}
+
+test "after an estimate, 2 mg for each bird that began the period is enough, and no less" {
+  lost_at: Weight = each(300.001, 300.002)
+  records = [
+    day(1, weights: [200, 200]),
+    day(2),
+    day(3, weights: [400, 400]),
+    day(4, deaths: 1, feed: 1, weights: [lost_at, lost_at]),
+    day(5, weights: [300.002, 300.002]),
+  ]
+
+  expect last_days(records, 3)
+    == days_from(3, 5, if lost_at == 300.002 { 50_000_000 } else { none })
+}
+
+test "a load's average needs that margin only if it was rounded" {
+  // In both, the 7 birds that are left after the load gain 12 mg.
+  exact = [
+    day(1, shipped: 3, kg: 0.6),
+    day(2, deaths: 2, feed: 1, weights: [200.001, 200.001]),
+    day(3, weights: [200.002, 200.002]),
+  ]
+
+  rounded = [
+    day(1, shipped: 3, kg: 0.601),
+    day(2, deaths: 2, feed: 1, weights: [200.334, 200.334]),
+    day(3, weights: [200.335, 200.335]),
+  ]
+
+  expect last_days(exact, 2) == days_from(2, 3, 83_333_333)
+  expect last_days(rounded, 2) == days_from(2, 3, none)
+}
+
 expect last_days([day(1, feed: 1, weights: [200], shipped: 1, kg: 0.2)], 1) is none
 expect last_days([], 1) is none
