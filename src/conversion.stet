@@ -5,10 +5,14 @@ import ./units { Birds, Weight, is_rounded }
 
 const max_units = Int.max_value()  // The most that a weight or a day's feed can hold.
 
+// No flock gains or loses more, so the difference of two gains fits in an i128.
+const max_gain = i128(max_units) * max_units
+type Gain = i128 where -max_gain <= it <= max_gain
+
 // Running totals at the end of a day. They're wide enough for any counts and weights.
 pub data Totals {
   feed_grams: i128,
-  gain_milligrams: i128?,    // None if the day has no weight.
+  gain_milligrams: Gain?,    // None if the day has no weight.
   ratio_thousandths: i128?,  // None if it has no weight, or there's no gain.
 }
 

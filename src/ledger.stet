@@ -59,6 +59,15 @@ spec fn has_totals(entries: [Entry], setup: Setup, records: [Record], weights: [
     }
 }
 
+// What it takes to subtract one day's totals from another's, as far as the last measured weight.
+pub spec fn has_running_totals(entries: [Entry]) -> Bool {
+  every at, entry in entries {
+    entry.totals.feed_grams == entries[..at + 1].sum(day => day.record.feed.units)
+      and (entry.totals.gain_milligrams is not none
+        or every later in at..entries.size { entries[later].measured is none })
+  }
+}
+
 spec fn never_grew(setup: Setup, records: [Record]) -> Bool {
   every record in records {
     record.load.is_no_heavier(setup.start_weight)
@@ -98,6 +107,8 @@ pub fn build(setup: Setup, records: [Record]) -> List<Entry> {
   claim if succeeds {
     any weights: List<Weight> { has_totals(result, setup, records, weights) }
   }
+
+  claim if succeeds { has_running_totals(result) }
 
   // If no bird in a usable sample and no load's average outweighed the start, no day has a ratio,
   // whatever was lost.

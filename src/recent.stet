@@ -1,8 +1,9 @@
 // Feed conversion for the last few days alone, as the difference of two days' running totals.
 import time { Date }
+import ./census { max_days }
 import ./conversion
-import ./ledger { Entry }
-import ./units { Days, Placed }
+import ./ledger { Entry, has_running_totals }
+import ./units { Days, Placed, is_rounded }
 
 pub data Period {
   from: Date,
@@ -10,14 +11,66 @@ pub data Period {
   ratio_thousandths: i128?,  // None if there's no gain in these days.
 }
 
+spec fn is_last_measured(entries: [Entry], last: Int) -> Bool {
+  0 <= last < entries.size
+    and entries[last].measured is not none
+    and every later in last + 1..entries.size { entries[later].measured is none }
+}
+
+// Whether the day's weight is just what its sample, or else its load, averaged.
+spec fn is_unrounded(entry: Entry) -> Bool {
+  weight = entry.measured else return false
+  if entry.sample is not none {
+    weight.units * entry.record.weights.size == entry.record.weights.sum(bird => bird.units)
+  } else {
+    weight.units * entry.record.load.birds == 1000 * entry.record.load.weight.units
+  }
+}
+
+spec fn gain_after(entries: [Entry]) -> i128? {
+  if entries.size == 0 { 0 } else { entries[entries.size - 1].totals.gain_milligrams }
+}
+
+// Whether `period` is for the entries from `first` through `last`. Its feed is that of their own
+// records, each once.
+spec fn covers(period: Period, placed: Int, entries: [Entry], first: Int, last: Int) -> Bool {
+  if not (0 <= first <= last < entries.size) { return false }
+  feed_grams = entries[first..last + 1].sum(day => day.record.feed.units)
+  before = gain_after(entries[..first]) else return false
+  after = gain_after(entries[..last + 1]) else return false
+  gain = after - before
+  has_gain = gain > placed
+    and (first == 0
+      or is_unrounded(entries[first - 1])
+      or gain >= 2 * entries[first - 1].count.alive)
+  period.from == entries[first].record.date
+    and period.through == entries[last].record.date
+    and match period.ratio_thousandths {
+      some(ratio) => has_gain and is_rounded(ratio, 1_000_000 * feed_grams, gain)
+      none => not has_gain
+    }
+}
+
 // Returns the `days` days that end on the latest measured weight, or as many as there are. Returns
 // none if no day has one.
 pub fn period(placed: Placed, entries: [Entry], days: Days) -> Period? {
+  proved require entries.size <= max_days and has_running_totals(entries)
+  claim never panics
+  claim (result is none) == every entry in entries { entry.measured is none }
+  claim if result is some(found) {
+    any last in 0..entries.size {
+      is_last_measured(entries, last)
+        and covers(found, placed, entries, if days <= last { last - days + 1 } else { 0 }, last)
+    }
+  }
+
   last = try entries.find_last_where(entry => entry.measured is not none)
   first = max(last + 1 - days, 0)
   (feed_before, gain_before) = totals_after(entries[..first])
   (feed_through, gain_through) = totals_after(entries[..last + 1])
   (feed, gain) = (feed_through - feed_before, gain_through - gain_before)
+  prove feed == entries[first..last + 1].sum(day => day.record.feed.units)
+  proof bound_feed(entries[first..last + 1])
   is_doubtful = first > 0 and may_be_rounding(gain, entries[first - 1])
   Period {
     from: entries[first].record.date,
@@ -47,4 +100,8 @@ fn has_exact_weight(entry: Entry) -> Bool {
 fn totals_after(entries: [Entry]) -> (i128, i128) {
   totals = entries.last()?.totals else return (0, 0)
   (totals.feed_grams, totals.gain_milligrams else panic("days up to a measured one have a weight"))
+}
+
+proof fn bound_feed(entries: [Entry]) {
+  claim 0 <= entries.sum(day => day.record.feed.units) <= entries.size * Int.max_value()
 }

@@ -2,7 +2,7 @@
 import unicode
 import ./census { max_days }
 import ./closing { Closing, MeasuredDay, SampledDay }
-import ./ledger { Entry, Setup }
+import ./ledger { Entry, Setup, has_running_totals }
 import ./recent { Period }
 import ./shipping { Shipped }
 import ./units { Days, is_rounded }
@@ -25,7 +25,7 @@ table Column | heading: Str | alignment: unicode.Align {
 }
 
 pub fn render(setup: Setup, entries: [Entry], last_days: Days?) -> Text {
-  proved require entries.size <= max_days
+  proved require entries.size <= max_days and has_running_totals(entries)
 
   flock = closing.summarize(setup.placed, entries) else return "There are no daily records yet.\n"
   has_shipped = flock.shipped is not none
