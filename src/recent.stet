@@ -1,8 +1,9 @@
 // Feed conversion for the last few days alone, as the difference of two days' running totals.
 import time { Date }
-import ./census { max_days }
+import ./census { is_possible, max_days }
 import ./conversion
-import ./ledger { Entry, has_running_totals }
+import ./ledger { Entry, Setup, has_counts, has_running_totals }
+import ./records { Record }
 import ./units { Days, Placed, is_rounded }
 
 pub data Period {
@@ -100,6 +101,38 @@ fn has_exact_weight(entry: Entry) -> Bool {
 fn totals_after(entries: [Entry]) -> (i128, i128) {
   totals = entries.last()?.totals else return (0, 0)
   (totals.feed_grams, totals.gain_milligrams else panic("days up to a measured one have a weight"))
+}
+
+spec fn Period.has_date(self, date: Date) -> Bool {
+  @from.day_number() <= date.day_number() <= @through.day_number()
+}
+
+// The dates that the grower is shown span the days that were asked for, unless the records begin
+// later. A record's feed is in the figure just when it's dated within them. `ledger.build` claims
+// what this requires.
+pub proof fn agrees_with_dates(setup: Setup, records: [Record], entries: [Entry], days: Days) {
+  require has_counts(entries, setup, records) and entries.size <= max_days
+  require has_running_totals(entries)
+  require every at in 0..records.size { is_possible(setup.placed, records, at) }
+  claim if period(setup.placed, entries, days) is some(found) {
+    found.from.day_number()
+      == max(found.through.day_number() - days + 1, records[0].date.day_number())
+  }
+
+  claim if period(setup.placed, entries, days) is some(found) {
+    any first in 0..records.size {
+      any last in 0..records.size {
+        covers(found, setup.placed, entries, first, last)
+          and every at, record in records { found.has_date(record.date) == (first <= at <= last) }
+      }
+    }
+  }
+
+  prove every at in 0..records.size {
+    records[at].date.day_number() == records[0].date.day_number() + at
+  } by {
+    census.dates_count_up(setup.placed, records, at)
+  }
 }
 
 proof fn bound_feed(entries: [Entry]) {

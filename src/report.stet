@@ -29,17 +29,27 @@ pub fn render(setup: Setup, entries: [Entry], last_days: Days?) -> Text {
 
   flock = closing.summarize(setup.placed, entries) else return "There are no daily records yet.\n"
   has_shipped = flock.shipped is not none
-  recent_line = if last_days is some(days) {
-    "Recent FCR       {closing_recent(setup, recent.period(setup.placed, entries, days))}\n"
-  } else {
-    ""
-  }
-
-  [
+  var text = [
     daily_table(entries, has_shipped),
     key(setup, has_shipped),
-    summary(setup, flock, recent_line),
+    summary_top(setup, flock),
   ].join("\n")
+  if last_days is some(days) { text.add(recent_line(setup, entries, days)) }
+  text + summary_rest(setup, flock)
+}
+
+// Asking for the last days only puts a Recent FCR line into the ledger.
+pub proof fn last_days_change_nothing_else(setup: Setup, entries: [Entry], days: Days) {
+  require entries.size <= max_days and has_running_totals(entries)
+
+  spec plain = render(setup, entries, none).bytes
+  spec asked = render(setup, entries, days).bytes
+  claim if closing.summarize(setup.placed, entries) is some(flock) {
+    at = plain.size - summary_rest(setup, flock).size
+    at >= 0 and asked == plain[..at] + recent_line(setup, entries, days).bytes + plain[at..]
+  } else {
+    asked == plain
+  }
 }
 
 fn daily_table(entries: [Entry], has_shipped: Bool) -> Text {
@@ -96,16 +106,25 @@ fn key(setup: Setup, has_shipped: Bool) -> Text {
   lines
 }
 
-fn summary(setup: Setup, flock: Closing, recent_line: Str) -> Text {
+// The summary as far as Feed conversion.
+fn summary_top(setup: Setup, flock: Closing) -> Text {
   gone = census.departures(flock.deaths, flock.culls, flock.shipped?.birds else 0)
-  var lines = """
+  """
     Birds            {flock.alive} alive of {setup.placed}, with {gone}
     Bird-days        {flock.bird_days} through {flock.date}
     Feed conversion  {closing_conversion(setup, flock.measured)}
 
     """
-  lines.add(recent_line)
-  lines.add("Uniformity       {closing_uniformity(setup, flock.sampled)}\n")
+}
+
+fn recent_line(setup: Setup, entries: [Entry], days: Days) -> Text {
+  proved require entries.size <= max_days and has_running_totals(entries)
+
+  "Recent FCR       {closing_recent(setup, recent.period(setup.placed, entries, days))}\n"
+}
+
+fn summary_rest(setup: Setup, flock: Closing) -> Text {
+  var lines = "Uniformity       {closing_uniformity(setup, flock.sampled)}\n"
   if flock.shipped is some(shipped) {
     lines.add("Shipped          {closing_shipped(shipped)}\n")
     lines.add("Settlement       {closing_settlement(flock)}\n")
