@@ -24,6 +24,12 @@ expect_line 'Bird-days        2985480450 through 2099-12-31'
 expect_line 'Feed conversion  2.447 through 2099-12-31, adjusted for losses'
 expect_line 'Uniformity       50.00% within 10% of the average on 2099-12-31'
 
+# Its last week has 1400 kg of feed for 444353 bird-days, and the longest period is the whole of it.
+"$PROGRAM" century.csv --birds 100000 --weight 40 --last 7 > out
+expect_line 'Recent FCR       3.151 from 2099-12-25 through 2099-12-31'
+"$PROGRAM" century.csv --birds 100000 --weight 40 --last 9223372036854775807 > out
+expect_line 'Recent FCR       2.447 from 2000-01-01 through 2099-12-31'
+
 # One slip is found at the very end of that sample.
 printf '4313' | cat century.csv - > slip.csv
 status=0
@@ -41,6 +47,18 @@ END
 "$PROGRAM" largest.csv --birds $most --weight 0.001 --min-sample 2 --within 100 > out
 expect_line 'Bird-days        18446744073709551614 through 9999-12-31'
 grep -q ' 18446744073709551.614  85070591730234615838173535747377.725  0.000$' out
+
+# The largest flock goes from the lightest weight to the heaviest in a day, and back in the next.
+cat > swing.csv <<END
+$header
+9999-12-29,0,0,$heaviest,0.001 0.001
+9999-12-30,0,0,$heaviest,$heaviest $heaviest
+END
+"$PROGRAM" swing.csv --birds $most --weight $heaviest --min-sample 2 --last 1 > out
+expect_line 'Recent FCR       0.000 from 9999-12-30 through 9999-12-30'
+echo "9999-12-31,0,0,$heaviest,0.001 0.001" >> swing.csv
+"$PROGRAM" swing.csv --birds $most --weight 0.001 --min-sample 2 --last 1 > out
+expect_line 'Recent FCR       unavailable: no weight was gained from 9999-12-31 through 9999-12-31'
 
 # Ten of the heaviest loads, of 10 g birds, take all but 7 of the largest flock.
 echo "$header,shipped,shipped_kg" > loads.csv
