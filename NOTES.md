@@ -53,4 +53,5 @@ None.
 - Only the first fault is reported, and a cell that can't be read comes before an impossible record.
   So does a load that's out of range. Within a record, the order is: wrong date, too many birds lost
   and shipped, no birds to weigh, weights too far apart.
+- Like `--birds`, `--last` is refused as out of range above 9223372036854775807.
 - A file with a header and no records isn't an error.

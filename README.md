@@ -33,6 +33,7 @@ prints
 | `--weight GRAMS` | Their average weight at the start. |
 | `--within PERCENT` | A uniform bird is this close to its sample's average. 10 by default. |
 | `--min-sample N` | A sample of fewer birds is too thin to use, and a load too small to give a weight. 10 by default, and at least 2. |
+| `--last DAYS` | Also show the feed conversion of the last DAYS days alone. A whole number, 1 or more. |
 
 It exits with 1 if it refuses the records, 2 for a wrong option or a file that it can't open, and 3
 if it can't write the ledger. A closed pipe, as with `| head`, ends it quietly with 141.
@@ -109,6 +110,21 @@ shipped, the ledger has no Shipped column, and no lines about shipping. There ar
 - Settlement assumes that the records begin at placement. Feed and losses before the first record
   aren't in it.
 
+## The last few days
+The running FCR can hide a poor week. That flock ends at 1.682, but
+
+    tmp/flock examples/settled.csv --birds 25000 --weight 42 --last 7
+
+adds a line for its last seven days alone, straight after Feed conversion:
+
+    Feed conversion  1.682 through 2027-04-11, adjusted for losses
+    Recent FCR       2.409 from 2027-04-05 through 2027-04-11
+
+The period ends on the latest day with a measured weight, and includes both dates. If the records
+don't go back that far, it begins at the first. The figure is best when the day before the period has
+a measured weight, as 2027-04-04 does here, since otherwise it rests on the straight line between two
+weights. It has no `~` to say so, but that day's row has.
+
 ## How it counts
 - **Bird-days.** A bird counts for the whole of the day on which it's lost or shipped. Alive is at
   the day's end.
@@ -122,6 +138,10 @@ shipped, the ledger has no Shipped column, and no lines about shipping. There ar
   lost. A load counts at exactly its kilograms, however few its birds.
 - **Feed conversion (FCR)** is all the feed so far over that gain. A gain of up to 1 mg for each bird
   placed counts as none, since rounding the weights to the milligram can add that much.
+- **Recent FCR** is the period's feed over its gain. Each is the running figure at its end, less that
+  of the day before it, before they're rounded for printing. It's unavailable if no day has a measured
+  weight, or the period has no gain, with the same 1 mg allowed for rounding. If the weight of the day
+  before was itself estimated or rounded, it also needs 2 mg for each bird that began the period.
 - **Uniformity** is for one day's sample. A bird exactly on the edge of the band is inside it. A load
   never counts in it, in Weighed or in the rule of 8 times.
 - **Shipped** covers every load. Its days are the average over the shipped birds, with the first record
@@ -151,6 +171,10 @@ Proved, for any records once they've been read:
   uniformity for the latest usable sample.
 - There's a settlement just when birds were shipped and none is alive. Its FCR and livability are as
   described above, no sample changes them, and livability is never over 100%.
+- Recent FCR's dates span the days that were asked for, or go back to the first record, and end on the
+  latest measured weight. Its feed is that of the records within those dates, each once. Its gain, and
+  when it's unavailable, are as described above.
+- Asking for the last days puts that one line into the ledger, and changes nothing else in it.
 - Averages, estimates, uniformity, livability and FCR are rounded to the nearest, with halves away
   from zero.
 - If no bird in a usable sample and no load's average outweighed the start, no day has an FCR, whatever
@@ -167,8 +191,8 @@ Also proved:
 
 The proofs stop at the figures. Gain is exact for weights that are already rounded to the milligram,
 and not for the unrounded averages. These are only tested:
-- **Rounding never gives an FCR to a flock that gained nothing.** Generated flocks are compared with
-  their gain in exact fractions. They ship no birds, and loads have just one example.
+- **Rounding never gives an FCR to a flock or a period that gained nothing.** Generated flocks are
+  compared with their gain in exact fractions. They ship no birds, and loads have just a few examples.
 - **Reading the options and the CSV rightly.** Generated records are read back from untidy layouts,
   and damaged files are tried. Files with stray quotes and other slips have to be refused, or have
   every day read.

@@ -221,6 +221,14 @@ test "the README's settled flock prints what it says" with scenarios {
   })
 }
 
+test "the README's last seven days print what it says" with scenarios {
+  with_records("", () => {
+    lines = run_command("- --birds 25000 --weight 42 --last 7", settled).stdout.lines()
+    expect lines[52] == "Recent FCR       2.409 from 2027-04-05 through 2027-04-11"
+    expect readme.contains(indented(lines[51..53]))
+  })
+}
+
 test "the summary says why a figure is unavailable" with scenarios {
   with_records("2027-03-01,0,0,1,50 70\n2027-03-02,0,0,1,39 41\n", () => {
     expect flock("in.csv").stdout.ends_with("""
