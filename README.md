@@ -174,7 +174,7 @@ Proved, for any records once they've been read:
 - Recent FCR's dates span the days that were asked for, or go back to the first record, and end on the
   latest measured weight. Its feed is that of the records within those dates, each once. Its gain, and
   when it's unavailable, are as described above.
-- Asking for the last days puts that one line into the ledger, and changes nothing else in it.
+- Asking for the last days inserts Recent FCR's text into the ledger, and changes nothing else in it.
 - Averages, estimates, uniformity, livability and FCR are rounded to the nearest, with halves away
   from zero.
 - If no bird in a usable sample and no load's average outweighed the start, no day has an FCR, whatever

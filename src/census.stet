@@ -55,15 +55,6 @@ pub proof fn alive_never_rises(placed: Int, records: [Record], earlier: Int, lat
   if earlier < later { alive_never_rises(placed, records, earlier, later - 1) }
 }
 
-// Records that aren't rejected skip no date and repeat none.
-pub proof fn dates_count_up(placed: Int, records: [Record], at: Int) {
-  require 0 <= at < records.size
-    and every day in 0..records.size { is_possible(placed, records, day) }
-  claim records[at].date.day_number() == records[0].date.day_number() + at
-
-  if at > 0 { dates_count_up(placed, records, at - 1) }
-}
-
 pub spec fn bird_days_in(placed: Int, days: [Record]) -> Int {
   if days.size == 0 { return 0 }
   earlier = days[..days.size - 1]

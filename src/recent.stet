@@ -130,8 +130,6 @@ pub proof fn agrees_with_dates(setup: Setup, records: [Record], entries: [Entry]
 
   prove every at in 0..records.size {
     records[at].date.day_number() == records[0].date.day_number() + at
-  } by {
-    census.dates_count_up(setup.placed, records, at)
   }
 }
 
