@@ -151,52 +151,55 @@ weights. It has no `~` to say so, but that day's row has.
   shipped over those placed. Neither needs a sample or a gain.
 
 ## What's proved and what's tested
+The proofs show that the figures follow the rules above. They can't show that the records are true.
+Gain is proved for weights that are rounded to the milligram, which can move the running gain by up to
+1 g for each 1,000 birds.
+
 Proved, for any records once they've been read:
-- They're rejected exactly when one isn't for the next day, loses and ships more birds than were
-  alive, has weights on a day that began with no birds, or has a sample weight more than 8 times
-  another. The rejection has the first such record's date, the first of those reasons that's true of
-  it, and the right numbers.
-- No day after the last birds have gone has a weight, a gain or an FCR. No usable sample's average is
-  more than 8 times one of its birds, or less than an eighth of one.
-- Each day's living birds are those placed less those lost and shipped, and bird-days add up the birds
-  that began each day.
-- A day's measured weight is its usable sample's average, or else its load's if that's large enough,
-  to the nearest milligram. An estimate is the nearest milligram to the line between the rounded
-  weights around it, and is never outside them. Only an estimate is written with `~`.
-- Each day's feed, gain, FCR and uniformity are as described above, so shipped birds count at exactly
-  the scale's weight. A figure is unavailable just when the key says that it is, and just then is it
-  written as unavailable.
-- The summary's deaths, culls, bird-days and Shipped figures cover every record, and its living, dead,
+- **Rejections.** The records are rejected exactly when one isn't for the next day, loses and ships
+  more birds than were alive, has weights on a day that began with no birds, or has a sample weight
+  more than 8 times another. The rejection has the first such record's date, the first of those
+  reasons that applies, and the right numbers.
+- **Birds.** Each day's living birds are those placed less those lost and shipped. Bird-days add up the
+  birds that began each day. No day after the last birds have gone has a weight, a gain or an FCR.
+- **Measured weights.** A day's weight is its usable sample's average, or else the average of a large
+  enough load. A sample's average is never more than 8 times one of its birds, or less than an eighth.
+- **Estimates.** An estimate is on the straight line between the weights around it, and is never
+  outside them. In the table, a weight has `~` just when it's an estimate.
+- **Each day's feed, gain, FCR and uniformity** are as "How it counts" says. So shipped birds count at
+  exactly the scale's weight.
+- **Unavailable figures.** The table shows `n/a` in just these cases: uniformity on a day with no usable
+  sample; weight, gain and FCR on a day with no measured weight then or later; and FCR when the gain
+  is at most 1 mg for each bird placed.
+- **The summary's** deaths, culls, bird-days and Shipped figures cover every record. Its living, dead,
   culled and shipped birds add up to those placed. Its FCR is for the latest measured weight, and its
   uniformity for the latest usable sample.
-- There's a settlement just when birds were shipped and none is alive. Its FCR and livability are as
-  described above, no sample changes them, and livability is never over 100%.
-- Recent FCR's dates span the days that were asked for, or go back to the first record, and end on the
-  latest measured weight. Its feed is that of the records within those dates, each once. Its gain, and
-  when it's unavailable, are as described above.
-- Asking for the last days inserts Recent FCR's text into the ledger, and changes nothing else in it.
-- Averages, estimates, uniformity, livability and FCR are rounded to the nearest, with halves away
-  from zero.
-- If no bird in a usable sample and no load's average outweighed the start, no day has an FCR, whatever
-  was lost. And if no day's weight and no load's average is below the start, losing and shipping birds
-  never takes away from the survivors' gain.
+- **Settlement.** There's one just when birds were shipped and none is alive. Its FCR and livability
+  are as "How it counts" says, no sample changes them, and livability is never over 100%.
+- **Recent FCR** ends on the latest measured weight, and spans the days asked for, or goes back to the
+  first record. It has the feed of each of those days once, and of no other day. Its gain, and when
+  it's unavailable, are as "How it counts" says. Asking for it changes nothing else in the ledger.
+- **Rounding.** Averages, estimates, uniformity, livability and FCR are rounded to the nearest, with
+  halves away from zero. So are weights and gains when they're written out.
+- **Losses can't fake a gain.** If no bird in a usable sample and no load's average is above the
+  starting weight, no row of the table has an FCR. Recent FCR and Settlement may still have one.
+- **Losses can't cost a gain.** If no day's weight and no load's average is below the starting weight,
+  the flock's gain is at least what its living birds gained.
 
 Also proved:
-- The check on a load passes exactly those that average from 10 g to 200 kg a bird, or are empty.
-- The function that writes weights, feed, gain and FCR rounds in that same way, and writes the right
-  digits for the number that it's given.
-- No file, with any options that are accepted, can make reading the records, working out the figures
-  or laying them out overflow or panic. That doesn't cover running out of memory: the whole ledger is
-  held there.
+- The check on a load passes just those that average from 10 g to 200 kg a bird, or have no birds and
+  no kilograms.
+- No file, with any accepted options, can cause an overflow or a crash while the records are read and
+  the ledger is worked out and laid out. That doesn't cover writing an error message, or running out
+  of memory. The whole ledger is held in memory.
 
-The proofs stop at the figures. Gain is exact for weights that are already rounded to the milligram,
-and not for the unrounded averages. These are only tested:
-- **Rounding never gives an FCR to a flock or a period that gained nothing.** Generated flocks are
+Only tested:
+- **That rounding never gives an FCR to a flock or a period that gained nothing.** Generated flocks are
   compared with their gain in exact fractions. They ship no birds, and loads have just a few examples.
 - **Reading the options and the CSV rightly.** Generated records are read back from untidy layouts,
   and damaged files are tried. Files with stray quotes and other slips have to be refused, or have
   every day read.
-- **Putting each figure in its place,** with the right decimals and words. The table, the summary and
+- **Printing each figure in its place,** with the right decimals and words. The table, the summary and
   a rejection's message are compared with a model that follows each bird, on generated options and
   records for up to 60 birds. The examples above are tests too.
 - **Files, pipes and exit codes.** Scripts also run the built program on a century of records, and on
