@@ -439,6 +439,64 @@ test "a load of the minimum sample gives a weight, and one a bird smaller doesn'
   })
 }
 
+// The README's settled flock, with a part of its records changed.
+fn settled_with(old_part: Str, new_part: Str) -> Text {
+  settled.utf8_lossy().replace(old_part, new_part)
+}
+
+test "ten runts that are sold don't set the whole flock's weight" with scenarios {
+  records =
+    settled_with("2027-04-07,7,1,3230,,,", "2027-04-07,7,1,3230,,10,12").lines()[..39].join("\n")
+  with_records("", () => {
+    lines = run_command("- --birds 25000 --weight 42", records).stdout.lines()
+    expect lines[36..39].join("\n") == """
+      2027-04-05      13      2     7000  17305     885646        0         n/a    2220.0  85750.000  53416.672  1.605
+      2027-04-06      12      2        0  17291     902951        0         n/a       n/a  88940.000        n/a    n/a
+      2027-04-07       7      1       10  17273     920242        0         n/a       n/a  92170.000        n/a    n/a
+      """
+    expect lines.last_items(6).join("\n") == """
+      Birds            17273 alive of 25000, with 580 dead, 137 culled and 7010 shipped
+      Bird-days        920242 through 2027-04-07
+      Feed conversion  1.605 through 2027-04-05, adjusted for losses
+      Uniformity       91.67% within 10% of the average on 2027-04-04
+      Shipped          15552.000 kg, averaging 2218.5 g after 36.0 days
+      Settlement       unavailable: 17273 still alive
+      """
+  })
+}
+
+test "a load of exactly a tenth of its day's birds gives a weight, and a smaller one doesn't"
+    with scenarios {
+  // The last load is over a tenth of the birds that are left after that day's deaths.
+  rows: List<Text> = [
+    "2027-04-01,0,0,32,,19,22.8", "2027-04-02,0,0,30,,20,42", "2027-04-03,20,0,28,,17,20.4",
+  ]
+  with_records("", () => {
+    expect ship("--birds 219 --weight 1900", rows) == CommandResult {
+      stdout: """
+        Date        Deaths  Culls  Shipped  Alive  Bird-days  Weighed  Uniformity  Weight g  Feed kg  Gain kg    FCR
+        2027-04-01       0      0       19    200        219        0         n/a   ~2000.0   32.000    6.700  4.776
+        2027-04-02       0      0       20    180        419        0         n/a    2100.0   62.000   26.700  2.322
+        2027-04-03      20      0       17    143        599        0         n/a       n/a   90.000      n/a    n/a
+
+        Feed, gain and FCR (feed conversion) are running figures, and gain includes the lost birds'.
+        ~ is estimated between samples. n/a is unavailable: uniformity needs 10 birds weighed that day,
+        weight and gain need such a sample that day or later, and FCR also needs a gain above 1 mg a bird.
+        Shipped birds count at their own weight. A load of 10 birds also gives a weight, but no uniformity,
+        if it's at least a tenth of the birds that began its day.
+
+        Birds            143 alive of 219, with 20 dead, 0 culled and 56 shipped
+        Bird-days        599 through 2027-04-03
+        Feed conversion  2.322 through 2027-04-02, adjusted for losses
+        Uniformity       unavailable: no sample has 10 birds or more (see --min-sample)
+        Shipped          85.200 kg, averaging 1521.4 g after 2.0 days
+        Settlement       unavailable: 143 still alive
+
+        """,
+    }
+  })
+}
+
 test "a flock with no measured weight is still settled" with scenarios {
   rows: List<Text> = [
     "2027-04-01,0,0,1.2,,3,7.5", "2027-04-02,1,0,0.8,,4,10.501", "2027-04-03,0,0,0.5,,,",
