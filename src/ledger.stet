@@ -122,6 +122,16 @@ pub fn build(setup: Setup, records: [Record]) -> List<Entry> {
     every entry in result { is_near_every_bird(entry) }
   }
 
+  // A few birds that are sold never set the weight of the rest. With no usable sample, it takes a
+  // tenth of those that began the day.
+  claim if succeeds {
+    every at, entry in result {
+      if entry.measured is not none and records[at].weights.size < setup.min_sample {
+        10 * records[at].load.birds >= alive_after(setup.placed, records[..at])
+      }
+    }
+  }
+
   // Once the house is empty, no day is given a weight, a gain or a ratio.
   claim if succeeds {
     every at in 1..result.size {
