@@ -94,7 +94,8 @@ prints
     Feed, gain and FCR (feed conversion) are running figures, and gain includes the lost birds'.
     ~ is estimated between samples. n/a is unavailable: uniformity needs 10 birds weighed that day,
     weight and gain need such a sample that day or later, and FCR also needs a gain above 1 mg a bird.
-    Shipped birds count at their own weight. A load of 10 birds also gives a weight, but no uniformity.
+    Shipped birds count at their own weight. A load of 10 birds also gives a weight, but no uniformity,
+    if it's at least a tenth of the birds that began its day.
 
     Birds            0 alive of 25000, with 626 dead, 151 culled and 24223 shipped
     Bird-days        989294 through 2027-04-11
@@ -104,9 +105,11 @@ prints
     Settlement       FCR 1.674, livability 96.89%
 
 Until the last bird has gone, the last line reads like `unavailable: 17305 still alive`. If no bird was
-shipped, the ledger has no Shipped column, and no lines about shipping. There are three limits:
+shipped, the ledger has no Shipped column, and no lines about shipping. There are four limits:
 - A day's loads are added together. Enter their total birds and kilograms in that day's one row.
 - A wrong load within the range is believed.
+- A load of under a tenth of its day's birds never sets the flock's weight, but a larger pick of heavy
+  or light birds is still believed.
 - Settlement assumes that the records begin at placement. Feed and losses before the first record
   aren't in it.
 
@@ -131,8 +134,9 @@ weights. It has no `~` to say so, but that day's row has.
 - **Weight.** The starting weight is at the beginning of the first day, and a sample is at the end
   of its day. Between them, weight follows a straight line. A thin sample is left out, and nothing is
   projected past the last usable one. So a new sample fills in the days since the one before it.
-  On a day with no usable sample, a load of at least `--min-sample` birds stands in for one, with its
-  average. A usable sample always comes first, since thinning may pick the heavy birds.
+  On a day with no usable sample, a load stands in for one, with its average, if it has at least
+  `--min-sample` birds and is at least a tenth of the birds that began that day. A usable sample always
+  comes first, since thinning may pick the heavy birds.
 - **Gain** is what the living birds weigh, plus what the lost and shipped ones weighed, less what the
   flock weighed at the start. A lost bird is taken to weigh the flock's average for the day it was
   lost. A load counts at exactly its kilograms, however few its birds.
@@ -163,7 +167,8 @@ Proved, for any records once they've been read:
 - **Birds.** Each day's living birds are those placed less those lost and shipped. Bird-days add up the
   birds that began each day. No day after the last birds have gone has a weight, a gain or an FCR.
 - **Measured weights.** A day's weight is its usable sample's average, or else the average of a large
-  enough load. A sample's average is never more than 8 times one of its birds, or less than an eighth.
+  enough load. A load of under a tenth of the birds that began its day never gives one. A sample's
+  average is never more than 8 times one of its birds, or less than an eighth.
 - **Estimates.** An estimate is on the straight line between the weights around it, and is never
   outside them. In the table, a weight has `~` just when it's an estimate.
 - **Each day's feed, gain, FCR and uniformity** are as "How it counts" says. So shipped birds count at

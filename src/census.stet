@@ -9,8 +9,8 @@ pub const max_days = 10_000 * 366
 // A day's heaviest bird may weigh this many times its lightest, which leaves room for a real runt.
 const max_spread = 8
 
-// The flock at the end of a day.
-pub data Count { alive: Birds, bird_days: i128 }
+// The birds that began a day, and the flock at its end.
+pub data Count { began: Birds, alive: Birds, bird_days: i128 }
 
 pub data Rejected { date: Date, reason: Reason }
 
@@ -129,7 +129,8 @@ pub fn count(placed: Birds, records: [Record]) -> List<Count> {
   claim if succeeds { result.size == records.size <= max_days }
   claim if succeeds {
     every at, day in result {
-      day.alive == alive_after(placed, records[..at + 1])
+      day.began == alive_after(placed, records[..at])
+        and day.alive == alive_after(placed, records[..at + 1])
         and day.bird_days == bird_days_in(placed, records[..at + 1])
     }
   }
@@ -167,9 +168,10 @@ pub fn count(placed: Birds, records: [Record]) -> List<Count> {
       fail Rejected { date: record.date, reason: :too_far_apart(heaviest, lightest) }
     }
 
-    bird_days += alive
-    alive = alive - record.deaths - record.culls - record.load.birds
-    counts.push(Count { alive, bird_days })
+    began = alive
+    bird_days += began
+    alive = began - record.deaths - record.culls - record.load.birds
+    counts.push(Count { began, alive, bird_days })
   }
 
   counts

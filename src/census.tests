@@ -8,15 +8,15 @@ fn rejection(placed: Birds, records: [Record]) -> Rejected? {
 
 test "a lost bird counts on its last day and not after" {
   expect count(10, [day(1), day(2, deaths: 2, culls: 1), day(3)]) == [
-    Count { alive: 10, bird_days: 10 },
-    Count { alive: 7, bird_days: 20 },
-    Count { alive: 7, bird_days: 27 },
+    Count { began: 10, alive: 10, bird_days: 10 },
+    Count { began: 10, alive: 7, bird_days: 20 },
+    Count { began: 7, alive: 7, bird_days: 27 },
   ]
 }
 
 test "the whole flock can be lost, and then adds no bird-days" {
   expect count(5, [day(1, deaths: 3, culls: 2), day(2)])
-    == [Count { alive: 0, bird_days: 5 }, Count { alive: 0, bird_days: 5 }]
+    == [Count { began: 5, alive: 0, bird_days: 5 }, Count { began: 0, alive: 0, bird_days: 5 }]
 }
 
 test "deaths and culls together can't exceed the birds that are left" {
@@ -72,9 +72,9 @@ test "no birds to weigh comes after the date and the losses, and before weights 
 test "a shipped bird counts on its last day and not after, and shipping can empty the house" {
   records = [day(1, deaths: 1, shipped: 3, kg: 6), day(2, culls: 1, shipped: 5, kg: 11), day(3)]
   expect count(10, records) == [
-    Count { alive: 6, bird_days: 10 },
-    Count { alive: 0, bird_days: 16 },
-    Count { alive: 0, bird_days: 16 },
+    Count { began: 10, alive: 6, bird_days: 10 },
+    Count { began: 6, alive: 0, bird_days: 16 },
+    Count { began: 0, alive: 0, bird_days: 16 },
   ]
 }
 

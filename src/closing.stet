@@ -39,17 +39,18 @@ spec fn is_closing_count(closing: Closing, placed: Int, records: [Record]) -> Bo
     and closing.bird_days == bird_days_in(placed, records)
 }
 
-spec fn gives_weight(record: Record, setup: Setup) -> Bool {
-  record.weights.size >= setup.min_sample or record.load.birds >= setup.min_sample
+spec fn gives_weight(entry: Entry, setup: Setup) -> Bool {
+  entry.record.weights.size >= setup.min_sample
+    or entry.record.load.is_large_enough(setup.min_sample, entry.count.began)
 }
 
 spec fn is_latest_measured(measured: MeasuredDay?, setup: Setup, entries: [Entry]) -> Bool {
-  day = measured else return every entry in entries { not gives_weight(entry.record, setup) }
+  day = measured else return every entry in entries { not gives_weight(entry, setup) }
   any at in 0..entries.size {
-    gives_weight(entries[at].record, setup)
+    gives_weight(entries[at], setup)
       and day.date == entries[at].record.date
       and day.ratio_thousandths == entries[at].totals.ratio_thousandths
-      and every later in at + 1..entries.size { not gives_weight(entries[later].record, setup) }
+      and every later in at + 1..entries.size { not gives_weight(entries[later], setup) }
   }
 }
 
@@ -141,6 +142,19 @@ pub proof fn settlement_agrees_with_records(setup: Setup, records: [Record], ent
   prove daily.sum(load => load.weight.units) == records.sum(record => record.load.weight.units)
   prove entries.sum(entry => i128(entry.record.feed.units))
     == records.sum(record => record.feed.units)
+  if summarize(setup.placed, entries) is some(closing) and closing.shipped is some(shipped) {
+    prove shipped.birds == records.sum(record => record.load.birds)
+    prove shipped.grams == records.sum(record => record.load.weight.units)
+    prove closing.alive == alive_after(setup.placed, records)
+    if closing.settlement is some(figures) {
+      prove is_rounded(
+        figures.ratio_thousandths,
+        1000 * entries.sum(entry => i128(entry.record.feed.units)),
+        shipped.grams,
+      )
+      prove is_rounded(figures.livability_hundredths, 10_000 * shipped.birds, setup.placed)
+    }
+  }
 }
 
 // A grower is never settled while a bird is alive, or for more birds than were placed.

@@ -29,6 +29,7 @@ pub data Entry {
 pub spec fn has_counts(entries: [Entry], setup: Setup, records: [Record]) -> Bool {
   entries.size == records.size and every at, entry in entries {
     entry.record == records[at]
+      and entry.count.began == alive_after(setup.placed, records[..at])
       and entry.count.alive == alive_after(setup.placed, records[..at + 1])
       and entry.count.bird_days == bird_days_in(setup.placed, records[..at + 1])
   }
@@ -47,7 +48,7 @@ pub spec fn has_sample(entry: Entry, setup: Setup) -> Bool {
 pub spec fn has_measured(entry: Entry, setup: Setup) -> Bool {
   match entry.sample {
     some(summary) => entry.measured == summary.average
-    none => is_average(entry.measured, entry.record.load, setup.min_sample)
+    none => is_average(entry.measured, entry.record.load, setup.min_sample, entry.count.began)
   }
 }
 
@@ -143,7 +144,7 @@ pub fn build(setup: Setup, records: [Record]) -> List<Entry> {
   samples =
     records.map(record => sample.summarize(record.weights, setup.min_sample, setup.tolerance))
   averages = List.filled_by(records.size, at => {
-    samples[at]?.average else records[at].load.average(setup.min_sample)
+    samples[at]?.average else records[at].load.average(setup.min_sample, counts[at].began)
   })
 
   weights = growth.estimate(setup.start_weight, averages)

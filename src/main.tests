@@ -216,7 +216,7 @@ test "the README's example prints what it says" with scenarios {
 test "the README's settled flock prints what it says" with scenarios {
   with_records("", () => {
     lines = run_command("- --birds 25000 --weight 42", settled).stdout.lines()
-    expect lines.size == 55
+    expect lines.size == 56
     expect readme.contains(indented(lines[..1]) + "\n" + indented(lines[35..]))
   })
 }
@@ -224,8 +224,8 @@ test "the README's settled flock prints what it says" with scenarios {
 test "the README's last seven days print what it says" with scenarios {
   with_records("", () => {
     lines = run_command("- --birds 25000 --weight 42 --last 7", settled).stdout.lines()
-    expect lines[52] == "Recent FCR       2.409 from 2027-04-05 through 2027-04-11"
-    expect readme.contains(indented(lines[51..53]))
+    expect lines[53] == "Recent FCR       2.409 from 2027-04-05 through 2027-04-11"
+    expect readme.contains(indented(lines[52..54]))
   })
 }
 
@@ -362,7 +362,8 @@ test "a flock is followed through a thinning and a final catch to its settlement
         Feed, gain and FCR (feed conversion) are running figures, and gain includes the lost birds'.
         ~ is estimated between samples. n/a is unavailable: uniformity needs 10 birds weighed that day,
         weight and gain need such a sample that day or later, and FCR also needs a gain above 1 mg a bird.
-        Shipped birds count at their own weight. A load of 10 birds also gives a weight, but no uniformity.
+        Shipped birds count at their own weight. A load of 10 birds also gives a weight, but no uniformity,
+        if it's at least a tenth of the birds that began its day.
 
         Birds            0 alive of 1000, with 6 dead, 4 culled and 990 shipped
         Bird-days        3387 through 2027-04-04
@@ -394,7 +395,8 @@ test "a sample gives its day's weight beside a heavier load, and the settlement 
         Feed, gain and FCR (feed conversion) are running figures, and gain includes the lost birds'.
         ~ is estimated between samples. n/a is unavailable: uniformity needs 3 birds weighed that day,
         weight and gain need such a sample that day or later, and FCR also needs a gain above 1 mg a bird.
-        Shipped birds count at their own weight. A load of 3 birds also gives a weight, but no uniformity.
+        Shipped birds count at their own weight. A load of 3 birds also gives a weight, but no uniformity,
+        if it's at least a tenth of the birds that began its day.
 
         Birds            66 alive of 100, with 2 dead, 0 culled and 32 shipped
         Bird-days        268 through 2027-04-03
@@ -425,7 +427,8 @@ test "a load of the minimum sample gives a weight, and one a bird smaller doesn'
         Feed, gain and FCR (feed conversion) are running figures, and gain includes the lost birds'.
         ~ is estimated between samples. n/a is unavailable: uniformity needs 10 birds weighed that day,
         weight and gain need such a sample that day or later, and FCR also needs a gain above 1 mg a bird.
-        Shipped birds count at their own weight. A load of 10 birds also gives a weight, but no uniformity.
+        Shipped birds count at their own weight. A load of 10 birds also gives a weight, but no uniformity,
+        if it's at least a tenth of the birds that began its day.
 
         Birds            71 alive of 100, with 1 dead, 0 culled and 28 shipped
         Bird-days        271 through 2027-04-03
@@ -512,7 +515,8 @@ test "a flock with no measured weight is still settled" with scenarios {
         Feed, gain and FCR (feed conversion) are running figures, and gain includes the lost birds'.
         ~ is estimated between samples. n/a is unavailable: uniformity needs 10 birds weighed that day,
         weight and gain need such a sample that day or later, and FCR also needs a gain above 1 mg a bird.
-        Shipped birds count at their own weight. A load of 10 birds also gives a weight, but no uniformity.
+        Shipped birds count at their own weight. A load of 10 birds also gives a weight, but no uniformity,
+        if it's at least a tenth of the birds that began its day.
 
         Birds            0 alive of 8, with 1 dead, 0 culled and 7 shipped
         Bird-days        13 through 2027-04-03
@@ -606,7 +610,8 @@ test "the last days may have loads, and end on one" with scenarios {
         Feed, gain and FCR (feed conversion) are running figures, and gain includes the lost birds'.
         ~ is estimated between samples. n/a is unavailable: uniformity needs 2 birds weighed that day,
         weight and gain need such a sample that day or later, and FCR also needs a gain above 1 mg a bird.
-        Shipped birds count at their own weight. A load of 2 birds also gives a weight, but no uniformity.
+        Shipped birds count at their own weight. A load of 2 birds also gives a weight, but no uniformity,
+        if it's at least a tenth of the birds that began its day.
 
         Birds            0 alive of 100, with 1 dead, 1 culled and 98 shipped
         Bird-days        338 through 2027-03-04

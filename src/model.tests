@@ -205,7 +205,7 @@ pub fn Flock.recent(self, days: Int) -> Text {
   }
 
   first = if days < last { last - days + 1 } else { 1 }
-  began = @placed - @days[..first - 1].sum(day => day.deaths + day.culls + day.shipped())
+  began = @began(first)
   var left = began, feed: i128 = 0, gained = -began * @known_milligrams(first - 1)
   for today in first..=last {
     day = @days[today - 1]
@@ -292,12 +292,17 @@ fn Flock.shipped_grams_through(self, day: Int) -> i128 {
   List.filled_by(day, at => @shipped_grams(at + 1)).sum()
 }
 
+fn Flock.began(self, day: Int) -> Int {
+  @placed - @days[..day - 1].sum(earlier => earlier.deaths + earlier.culls + earlier.shipped())
+}
+
 fn Flock.measured(self, day: Int) -> i128? {
   if day == 0 { return @start_milligrams() }
   weights = @weighed(day)
   if weights.size >= @min_sample() { return nearest(weights.sum(), weights.size) }
   shipped = @days[day - 1].shipped()
-  if shipped < @min_sample() { none } else { nearest(1000 * @shipped_grams(day), shipped) }
+  if shipped < @min_sample() or shipped < @began(day).ceil_div(10) { return none }
+  nearest(1000 * @shipped_grams(day), shipped)
 }
 
 // Whether the day has a measured weight that needed no rounding.
@@ -305,8 +310,7 @@ fn Flock.is_exact(self, day: Int) -> Bool {
   if day == 0 { return true }
   weights = @weighed(day)
   if weights.size >= @min_sample() { return weights.sum() % weights.size == 0 }
-  shipped = @days[day - 1].shipped()
-  shipped >= @min_sample() and 1000 * @shipped_grams(day) % shipped == 0
+  @measured(day) is not none and 1000 * @shipped_grams(day) % @days[day - 1].shipped() == 0
 }
 
 fn Flock.milligrams(self, day: Int) -> i128? {

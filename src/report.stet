@@ -100,7 +100,8 @@ fn key(setup: Setup, has_shipped: Bool) -> Text {
     """
   if has_shipped {
     lines.add("Shipped birds count at their own weight. ")
-    lines.add("A load of {setup.min_sample} birds also gives a weight, but no uniformity.\n")
+    lines.add("A load of {setup.min_sample} birds also gives a weight, but no uniformity,\n")
+    lines.add("if it's at least a tenth of the birds that began its day.\n")
   }
 
   lines

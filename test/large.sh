@@ -70,6 +70,10 @@ echo "9999-12-31,7,0,$heaviest,$heaviest $heaviest,," >> loads.csv
 expect_line 'Shipped          92233720368547758.070 kg, averaging 10.0 g after 5.5 days'
 expect_line 'Settlement       FCR 1.100, livability 100.00%'
 
+# The first of them is less than a bird short of a tenth of its day's birds, so it gives no weight.
+grep -q '^9999-12-21 .* ~5\.0 ' out
+grep -q '^9999-12-22 .* 10\.0 ' out
+
 # The century again, with 2 birds of 2.5 kg shipped each day, until none are left.
 sed -e '1s/$/,shipped,shipped_kg/' -e '2,$s/$/,2,5/' century.csv > thinned.csv
 "$PROGRAM" thinned.csv --birds 109575 --weight 40 > out
