@@ -468,14 +468,15 @@ test "ten runts that are sold don't set the whole flock's weight" with scenarios
   })
 }
 
+// For 219 birds. The last load is over a tenth of those that are left after that day's deaths.
+const loads_near_a_tenth: List<Text> = [
+  "2027-04-01,0,0,32,,19,22.8", "2027-04-02,0,0,30,,20,42", "2027-04-03,20,0,28,,17,20.4",
+]
+
 test "a load of exactly a tenth of its day's birds gives a weight, and a smaller one doesn't"
     with scenarios {
-  // The last load is over a tenth of the birds that are left after that day's deaths.
-  rows: List<Text> = [
-    "2027-04-01,0,0,32,,19,22.8", "2027-04-02,0,0,30,,20,42", "2027-04-03,20,0,28,,17,20.4",
-  ]
   with_records("", () => {
-    expect ship("--birds 219 --weight 1900", rows) == CommandResult {
+    expect ship("--birds 219 --weight 1900", loads_near_a_tenth) == CommandResult {
       stdout: """
         Date        Deaths  Culls  Shipped  Alive  Bird-days  Weighed  Uniformity  Weight g  Feed kg  Gain kg    FCR
         2027-04-01       0      0       19    200        219        0         n/a   ~2000.0   32.000    6.700  4.776
@@ -583,7 +584,7 @@ test "the last days end on a measured weight, and may follow an estimate" with s
         Birds            96 alive of 100, with 3 dead and 1 culled
         Bird-days        591 through 2027-03-06
         Feed conversion  1.457 through 2027-03-04, adjusted for losses
-        Recent FCR       2.041 from 2027-03-04 through 2027-03-04
+        Recent FCR       2.041 from 2027-03-04 through 2027-03-04, rough: no sample on 2027-03-03
         Uniformity       100.00% within 10% of the average on 2027-03-04
 
         """,
@@ -623,6 +624,41 @@ test "the last days may have loads, and end on one" with scenarios {
 
         """,
     }
+  })
+}
+
+test "the last days are marked as rough after a thinning of heavy birds" with scenarios {
+  // The two loads have the same total as before.
+  records = settled_with("7000,15540", "7000,17500").replace("17223,47540", "17223,45580")
+  with_records("", () => {
+    expect run_command("- --birds 25000 --weight 42 --last 6", records).stdout.ends_with("""
+      Birds            0 alive of 25000, with 626 dead, 151 culled and 24223 shipped
+      Bird-days        989294 through 2027-04-11
+      Feed conversion  1.682 through 2027-04-11, adjusted for losses
+      Recent FCR       7.834 from 2027-04-06 through 2027-04-11, rough: no sample on 2027-04-05
+      Uniformity       91.67% within 10% of the average on 2027-04-04
+      Shipped          63080.000 kg, averaging 2604.1 g after 40.3 days
+      Settlement       FCR 1.674, livability 96.89%
+
+      """)
+  })
+}
+
+test "the last days are rough if they end on a thinning, though they begin at the first record"
+    with scenarios {
+  with_records("", () => {
+    expect ship("--birds 219 --weight 1900 --last 5", loads_near_a_tenth).stdout.contains(
+      "\nRecent FCR       2.322 from 2027-04-01 through 2027-04-02, rough: no sample on 2027-04-02\n"
+    )
+  })
+}
+
+test "if neither end of the last days has a sample, the day before them is named" with scenarios {
+  rows: List<Text> = ["2027-04-01,0,0,15,,20,42", "2027-04-02,0,0,14,,30,66"]
+  with_records("", () => {
+    expect ship("--birds 100 --weight 2000 --min-sample 2 --last 1", rows).stdout.contains(
+      "\nRecent FCR       1.750 from 2027-04-02 through 2027-04-02, rough: no sample on 2027-04-01\n"
+    )
   })
 }
 
