@@ -662,6 +662,32 @@ test "if neither end of the last days has a sample, the day before them is named
   })
 }
 
+type Weighing = nobody | thin_sample | sample
+
+// The Recent FCR of the last two days, after three whose loads, if any, average `grams`.
+fn recent_after_thinnings(earlier: [(Weighing, Bool)], grams: Int) -> Text {
+  var rows = List<Text>()
+  for at, (weighing, is_thinned) in earlier {
+    weights = ["", "2000", "2000 2000"][Int(weighing)]
+    load = if is_thinned { "200,{grams / 5}" } else { "," }
+    rows.push("2027-04-0{at + 1},1,0,150,{weights},{load}")
+  }
+
+  rows.append(["2027-04-04,1,0,150,,,", "2027-04-05,1,0,150,2400 2400,,"])
+  printed = ship("--birds 1000 --weight 1900 --min-sample 2 --last 2", rows).stdout
+  printed.lines().first_where(line => line.starts_with("Recent FCR")) else panic("it was asked for")
+}
+
+test "which birds the earlier thinnings picked can't change a Recent FCR that has no warning"
+    with scenarios {
+  earlier = List.filled_by(3, _ => (each(Weighing.all), each(false, true)))
+  with_records("", () => {
+    light = recent_after_thinnings(earlier, 1800)
+    heavy = recent_after_thinnings(earlier, 2200)
+    expect light == heavy or (light.contains(", rough: ") and heavy.contains(", rough: "))
+  })
+}
+
 test "the last days' gain is worked out before it's rounded for printing" with scenarios {
   with_records("2027-03-01,0,0,0.002,40.4 40.4\n2027-03-02,0,0,0.003,42 42\n", () => {
     expect run_command("in.csv --birds 1 --weight 40 --min-sample 2 --last 1") == CommandResult {

@@ -220,7 +220,11 @@ pub fn Flock.recent(self, days: Int) -> Text {
     return "unavailable: no weight was gained {dates}"
   }
 
-  "{decimal(feed * 1000, gained, 3)} {dates}"
+  // Each end of the period is checked, unless it's the start or has no birds to weigh.
+  ends = [(first - 1, first > 1), (last, left > 0)]
+  doubt = ends.first_where(((day, is_checked)) => is_checked and @weighed(day).size < @min_sample())
+  ending = doubt.map(((day, _)) => ", rough: no sample on {date(@day_number(day))}") else ""
+  "{decimal(feed * 1000, gained, 3)} {dates}{ending}"
 }
 
 fn tally(dead: Int, culled: Int, shipped: Int) -> Text {
