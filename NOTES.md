@@ -22,6 +22,8 @@ None.
 13. Asking for the last days changes no other figure or line.
 14. The period of the last days has the feed of each of its days once, and of no other day.
 15. A load of under a tenth of the birds that began its day never sets the flock's weight.
+16. A Recent FCR that isn't marked as rough begins at the starting weight or a usable sample, and ends
+    at a usable sample or an empty house.
 
 ## Other rules that a user would notice
 - Any gain above 1 mg a bird is divided by, however large the FCR. So chicks that have barely grown

@@ -124,9 +124,17 @@ adds a line for its last seven days alone, straight after Feed conversion:
     Recent FCR       2.409 from 2027-04-05 through 2027-04-11
 
 The period ends on the latest day with a measured weight, and includes both dates. If the records
-don't go back that far, it begins at the first. The figure is best when the day before the period has
-a measured weight, as 2027-04-04 does here, since otherwise it rests on the straight line between two
-weights. It has no `~` to say so, but that day's row has.
+don't go back that far, it begins at the first.
+
+The figure is best when the day before the period has a usable sample, as 2027-04-04 does here.
+Otherwise it rests on the straight line between two weights, or on a thinning, which may have picked
+the heavy birds. It can then be far out, and says so. `--last 6` gives
+
+    Recent FCR       2.124 from 2027-04-06 through 2027-04-11, rough: no sample on 2027-04-05
+
+A period that begins at the first record needs no sample before it. If its start is sound, a period is
+still rough if its last day has no usable sample and ends with birds alive, and that day is named.
+An unavailable line has no such ending.
 
 ## How it counts
 - **Bird-days.** A bird counts for the whole of the day on which it's lost or shipped. Alive is at
@@ -183,7 +191,8 @@ Proved, for any records once they've been read:
   are as "How it counts" says, no sample changes them, and livability is never over 100%.
 - **Recent FCR** ends on the latest measured weight, and spans the days asked for, or goes back to the
   first record. It has the feed of each of those days once, and of no other day. Its gain, and when
-  it's unavailable, are as "How it counts" says. Asking for it changes nothing else in the ledger.
+  it's unavailable, are as "How it counts" says. Whether it's rough, and for which day, is as "The last
+  few days" says, though printing that is only tested. Asking for it changes nothing else in the ledger.
 - **Rounding.** Averages, estimates, uniformity, livability and FCR are rounded to the nearest, with
   halves away from zero. So are weights and gains when they're written out.
 - **Losses can't fake a gain.** If no bird in a usable sample and no load's average is above the

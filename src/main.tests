@@ -226,6 +226,9 @@ test "the README's last seven days print what it says" with scenarios {
     lines = run_command("- --birds 25000 --weight 42 --last 7", settled).stdout.lines()
     expect lines[53] == "Recent FCR       2.409 from 2027-04-05 through 2027-04-11"
     expect readme.contains(indented(lines[52..54]))
+
+    rough = run_command("- --birds 25000 --weight 42 --last 6", settled).stdout.lines()
+    expect readme.contains(indented(rough[53..54]) + "\n")
   })
 }
 
@@ -658,6 +661,15 @@ test "if neither end of the last days has a sample, the day before them is named
   with_records("", () => {
     expect ship("--birds 100 --weight 2000 --min-sample 2 --last 1", rows).stdout.contains(
       "\nRecent FCR       1.750 from 2027-04-02 through 2027-04-02, rough: no sample on 2027-04-01\n"
+    )
+  })
+}
+
+test "an unavailable Recent FCR has no warning" with scenarios {
+  rows: List<Text> = ["2027-04-01,0,0,15,,20,42", "2027-04-02,0,0,14,,30,60"]
+  with_records("", () => {
+    expect ship("--birds 100 --weight 2000 --last 1", rows).stdout.contains(
+      "\nRecent FCR       unavailable: no weight was gained from 2027-04-02 through 2027-04-02\n"
     )
   })
 }

@@ -10,6 +10,7 @@ pub data Period {
   from: Date,
   through: Date,
   ratio_thousandths: i128?,  // None if there's no gain in these days.
+  unsampled: Date?,  // A day whose weight the gain rests on, though it has no usable sample.
 }
 
 spec fn is_last_measured(entries: [Entry], last: Int) -> Bool {
@@ -32,6 +33,20 @@ spec fn gain_after(entries: [Entry]) -> i128? {
   if entries.size == 0 { 0 } else { entries[entries.size - 1].totals.gain_milligrams }
 }
 
+// Whether `period` names a day just when one of its ends needs a sample and has none. The starting
+// weight needs none, and nor does an empty house. If both ends do, it names the earlier.
+spec fn names_unsampled(period: Period, entries: [Entry], first: Int, last: Int) -> Bool {
+  if not (0 <= first <= last < entries.size) { return false }
+  starts_well = first == 0 or entries[first - 1].sample is not none
+  ends_well = entries[last].count.alive == 0 or entries[last].sample is not none
+  date = period.unsampled else return starts_well and ends_well
+  if starts_well {
+    not ends_well and date == entries[last].record.date
+  } else {
+    date == entries[first - 1].record.date
+  }
+}
+
 // Whether `period` is for the entries from `first` through `last`. Its feed is that of their own
 // records, each once.
 spec fn covers(period: Period, placed: Int, entries: [Entry], first: Int, last: Int) -> Bool {
@@ -46,6 +61,7 @@ spec fn covers(period: Period, placed: Int, entries: [Entry], first: Int, last: 
       or gain >= 2 * entries[first - 1].count.alive)
   period.from == entries[first].record.date
     and period.through == entries[last].record.date
+    and names_unsampled(period, entries, first, last)
     and match period.ratio_thousandths {
       some(ratio) => has_gain and is_rounded(ratio, 1_000_000 * feed_grams, gain)
       none => not has_gain
@@ -77,7 +93,18 @@ pub fn period(placed: Placed, entries: [Entry], days: Days) -> Period? {
     from: entries[first].record.date,
     through: entries[last].record.date,
     ratio_thousandths: if is_doubtful { none } else { conversion.ratio(feed, gain, placed) },
+    unsampled: unsampled_end(entries[..first], entries[last]),
   }
+}
+
+// A period's gain rests on what the living birds weighed at each end of it. Only a sample shows
+// that, since a load may be a pick of the heavy ones.
+fn unsampled_end(earlier: [Entry], last_day: Entry) -> Date? {
+  if earlier.last() is some(day_before) and day_before.sample is none {
+    return day_before.record.date
+  }
+
+  if last_day.sample is none and last_day.count.alive > 0 { last_day.record.date } else { none }
 }
 
 // `conversion.ratio` allows a milligram a bird for rounding the weights that a gain ends at. If the

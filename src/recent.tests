@@ -10,8 +10,13 @@ fn last_days(records: [Record], days: Days) -> Period? {
   period(setup.placed, ledger.build(setup, records), days)
 }
 
-fn days_from(first: Int, last: Int, ratio_thousandths: i128?) -> Period {
-  Period { from: date(first), through: date(last), ratio_thousandths }
+fn days_from(first: Int, last: Int, ratio_thousandths: i128?, unsampled: Int? = none) -> Period {
+  Period {
+    from: date(first),
+    through: date(last),
+    ratio_thousandths,
+    unsampled: unsampled.map(n => date(n)),
+  }
 }
 
 test "the period ends on the latest measured weight, and goes back no further than the records" {
@@ -23,8 +28,8 @@ test "the period ends on the latest measured weight, and goes back no further th
     day(4, feed: 8, weights: [900]),
   ]
 
-  expect last_days(records, 1) == days_from(3, 3, 4000)
-  expect last_days(records, 2) == days_from(2, 3, 3000)
+  expect last_days(records, 1) == days_from(3, 3, 4000, unsampled: 2)
+  expect last_days(records, 2) == days_from(2, 3, 3000, unsampled: 1)
   expect last_days(records, each(3, 4, Int.max_value())) == days_from(1, 3, 2333)
 }
 
@@ -87,7 +92,7 @@ test "after an estimate, 2 mg for each bird that began the period is enough, and
   ]
 
   expect last_days(records, 3)
-    == days_from(3, 5, if lost_at == 300.002 { 50_000_000 } else { none })
+    == days_from(3, 5, if lost_at == 300.002 { 50_000_000 } else { none }, unsampled: 2)
 }
 
 test "a load's average needs that margin only if it was rounded" {
@@ -104,8 +109,8 @@ test "a load's average needs that margin only if it was rounded" {
     day(3, weights: [200.335, 200.335]),
   ]
 
-  expect last_days(exact, 2) == days_from(2, 3, 83_333_333)
-  expect last_days(rounded, 2) == days_from(2, 3, none)
+  expect last_days(exact, 2) == days_from(2, 3, 83_333_333, unsampled: 1)
+  expect last_days(rounded, 2) == days_from(2, 3, none, unsampled: 1)
 }
 
 expect last_days([day(1, feed: 1, weights: [200], shipped: 1, kg: 0.2)], 1) is none

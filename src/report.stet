@@ -148,7 +148,8 @@ fn closing_recent(setup: Setup, period: Period?) -> Text {
   days = period else return too_thin(setup)
   dates = "from {days.from} through {days.through}"
   ratio = days.ratio_thousandths else return "unavailable: no weight was gained {dates}"
-  "{fixed_point(ratio, 3, shown: 3)} {dates}"
+  warning = if days.unsampled is some(date) { ", rough: no sample on {date}" } else { "" }
+  "{fixed_point(ratio, 3, shown: 3)} {dates}{warning}"
 }
 
 fn closing_uniformity(setup: Setup, sampled: SampledDay?) -> Text {

@@ -26,7 +26,7 @@ expect_line 'Uniformity       50.00% within 10% of the average on 2099-12-31'
 
 # Its last week has 1400 kg of feed for 444353 bird-days, and the longest period is the whole of it.
 "$PROGRAM" century.csv --birds 100000 --weight 40 --last 7 > out
-expect_line 'Recent FCR       3.151 from 2099-12-25 through 2099-12-31'
+expect_line 'Recent FCR       3.151 from 2099-12-25 through 2099-12-31, rough: no sample on 2099-12-24'
 "$PROGRAM" century.csv --birds 100000 --weight 40 --last 9223372036854775807 > out
 expect_line 'Recent FCR       2.447 from 2000-01-01 through 2099-12-31'
 
