@@ -62,6 +62,50 @@ test "records that can't be read are refused" with scenarios {
   })
 }
 
+test "four ditto marks can't drop a day's deaths, or turn its culls into a load" with scenarios {
+  records = """
+    house,date,deaths,culls,feed_kg,ration,litter,weights_g,shipped,shipped_kg,notes
+    A,2027-03-01,3,0,6.5,starter,dry,,,,fine
+    A,2027-03-02,2,1,8.4,",damp,,,,hot
+    ",2027-03-03,40,12,10.3,",wet,,,,"
+
+    """
+  with_records("", () => {
+    outcome = run_command("- --birds 500 --weight 42", records)
+    expect outcome.exit_code == 1 and outcome.stdout == ""
+    expect outcome.stderr.starts_with("flock: line 3: ")
+  })
+}
+
+const notes_header = "date,deaths,culls,feed_kg,weights_g,notes\n"
+
+test "ditto marks with a lone CR between them can't drop a day" with scenarios {
+  records = notes_header + "2027-03-01,3,0,6.5,,\"\r2027-03-02,50,0,8.4,,\"\n"
+  with_records("", () => {
+    outcome = run_command("- --birds 500 --weight 42", records)
+    expect outcome.exit_code == 1 and outcome.stdout == ""
+    expect outcome.stderr.starts_with("flock: line 2: ")
+  })
+}
+
+test "a note may span lines with two commas, or have more on one line" with scenarios {
+  records = notes_header + """
+    2027-03-01,3,0,6.5,,"hot, humid, fans on
+    all day"
+    2027-03-02,50,0,8.4,68 72,"pens 1, 2, 3, 4"
+
+    """
+  with_records("", () => {
+    expect run_command("- --birds 500 --weight 42 --min-sample 2", records).stdout.ends_with("""
+      Birds            447 alive of 500, with 53 dead and 0 culled
+      Bird-days        997 through 2027-03-02
+      Feed conversion  1.067 through 2027-03-02, adjusted for losses
+      Uniformity       100.00% within 10% of the average on 2027-03-02
+
+      """)
+  })
+}
+
 test "an impossible record is rejected with its date, and no ledger is printed" with scenarios {
   with_records("2027-03-01,90,0,1,\n2027-03-02,6,5,1,\n", () => {
     expect flock("in.csv")
