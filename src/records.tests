@@ -172,6 +172,87 @@ test "careless records are refused, or else every day is read" (seed: u64) {
   }
 }
 
+// A header and a line for each of these records, with `extra` other columns. Returns each line's
+// cells, and where the other columns are.
+fn whole_lines(
+  records: [Record],
+  columns: [Column],
+  extra: Int,
+  edit rng: random.Rng,
+) -> (List<List<Text>>, List<Int>) {
+  var order = List.filled_by(columns.size + extra, at => at)
+  rng.shuffle(edit order)
+  var lines: List<List<Text>> = [order.map(at => Text(columns.get(at)?.name else "notes"))]
+  for record in records {
+    cells: List<Text> = [
+      "{record.date}",
+      "{record.deaths}",
+      "{record.culls}",
+      "{record.feed}",
+      "",
+      "",
+      "",
+    ]
+    lines.push(
+      order.map(at => Text(cells[..columns.size].get(at) else ["", "hot", "7"][rng.below(3)]))
+    )
+  }
+
+  (lines, List.filled_by(order.size, at => at).filter(at => order[at] >= columns.size))
+}
+
+// Writes the lines as one row that's as wide as each of them. Quotes join the spare cells into the
+// columns at `others`, so this is valid CSV, as quotes that fall at random seldom are.
+fn as_one_row(lines: [List<Text>], others: [Int], line_break: Str, edit rng: random.Rng) -> Text {
+  width = lines[0].size
+  var sizes = List.filled(width, 1)
+  for _ in width..width * lines.size { sizes[others[rng.below(others.size)]] += 1 }
+
+  cells = lines.flat_map(line => line)
+  var text = "", at = 0
+  for size in sizes {
+    for step in 0..size {
+      if at > 0 {
+        text.add(if at % width == 0 { line_break } else { "," })
+      }
+
+      if size > 1 and step == 0 { text.push('"') }
+      text.add(cells[at])
+      at += 1
+    }
+
+    if size > 1 { text.push('"') }
+  }
+
+  text
+}
+
+test "if each line is a whole record, all are read or the file is refused, wherever quotes fall" (
+  seed: u64,
+) {
+  line_break = each("\n", "\r\n", "\r")
+  columns = Column.all.first_items(each(5, 7))
+  records = List.filled_by(3, at => day(at + 1, deaths: 5, culls: 2, feed: 1))
+  var rng = random.new(seed)
+  for _ in 0..100 {
+    (lines, others) = whole_lines(records, columns, 1 + rng.below(9), edit rng)
+
+    // Up to three lines in a row, which may include the header, are joined.
+    first = rng.below(lines.size)
+    end = min(first + 1 + rng.below(3), lines.size)
+    rows = lines[..first].map(line => line.join(","))
+      + [as_one_row(lines[first..end], others, line_break, edit rng)]
+      + lines[end..].map(line => line.join(","))
+    var text = rows.join("\n")
+    if rng.below(4) == 0 {
+      for _ in 0..=rng.below(4) { text.insert(rng.below(text.size + 1), `"`) }
+    }
+
+    found = parse(text) catch _ { continue }
+    expect found.map(record => record.date) == records.map(record => record.date)
+  }
+}
+
 test "a note may span lines, and have commas or a date" {
   note = each("vet due\n2027-03-09", "a,b,c\nd,e,f", "a,b,c,d,e,2027-03-09")
   expect parse("notes,{header}\"{note}\",2027-03-01,0,0,0,\n") == [day(1)]
