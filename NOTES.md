@@ -24,6 +24,7 @@ None.
 15. A load of under a tenth of the birds that began its day never sets the flock's weight.
 16. A Recent FCR that isn't marked as rough begins at the starting weight or a usable sample, and ends
     at a usable sample or an empty house.
+17. If each line is a whole record, every one is read or the file is refused, wherever quotes fall.
 
 ## Other rules that a user would notice
 - Any gain above 1 mg a bird is divided by, however large the FCR. So chicks that have barely grown
@@ -49,10 +50,9 @@ None.
   ignored. The file has to be UTF-8.
 - A blank row is one whose cells are all empty or spaces, however many it has, even above the header.
 - One of the seven columns is refused if it's there twice. Other columns may share a heading.
-- A stray or unclosed quote is refused in any column, since it could hide the rows after it. So is a
-  row that spans lines, as two ditto marks (") make, if a cell in it looks like a record. That's a cell
-  with three or more commas, and a date or a number by itself between commas or line breaks. For
-  this, the whole header counts as one cell.
+- A stray or unclosed quote is refused in any column, since it could hide the rows after it.
+- A message's line number counts the lines that end in LF or CR LF. A lone CR in a cell makes its row
+  span lines, but doesn't change the numbers of the lines after it.
 - Only the first fault is reported, and a cell that can't be read comes before an impossible record.
   So does a load that's out of range. Within a record, the order is: wrong date, too many birds lost
   and shipped, no birds to weigh, weights too far apart.

@@ -53,8 +53,10 @@ Two optional columns, which come together, give the day's load of live birds: `s
 and `shipped_kg` is their total weight. Empty means 0. A load is refused with its date unless it
 averages from 10 g to 200 kg a bird, and no birds means no kilograms.
 
-A quoted cell may span lines, but the check for stray quotes can then refuse a real note that looks
-like a record, such as "pens 1, 2, 3, 4". If it does, put the note on one line.
+Ditto marks (") on two lines make one row of both, which could hide a day. So a row that spans lines is
+refused when its cells together hold three or more commas, and a header that spans lines always is. A
+lone CR in a cell counts as a line break. This can refuse a real note, such as "pens 1, 2, 3, 4" in a
+row that spans lines. If it does, put the whole row on one line.
 
 A record is rejected with its date, and no ledger is printed, if:
 - It isn't for the next day.

@@ -30,7 +30,7 @@ pub type Unreadable =
   | missing_column(Column)
   | repeated_column(Column)
   | unpaired_column(found: Column, missing: Column)
-  | quoted_record(line: Int)
+  | split_row(line: Int)
   | bad_cell(line: Int, date: Date?, column: Column, found: Text)
   | bad_load(line: Int, date: Date, birds: Birds, weight: Kilograms)
 
@@ -42,8 +42,8 @@ Unreadable is Shown {
       :repeated_column(column) => "the header has more than one {column.name} column"
       :unpaired_column(found, missing) =>
         "the header has a {found.name} column, and needs a {missing.name} column with it"
-      :quoted_record(line) => "line {line}: a quote runs on into the next record. "
-        + "If it's a ditto or inch mark, remove it. If it's a note, put it on one line"
+      :split_row(line) => "line {line}: a quote runs on into the next line, "
+        + "so remove any ditto mark, or put the whole row on one line"
       :bad_cell(line, date, column, found) => {
         place = if date is some(known) { "{known} (line {line})" } else { "line {line}" }
         "{place}: {column.name} should be {column.expected}, but has \"{found}\""
@@ -77,10 +77,7 @@ pub fn parse(text: Str) -> List<Record> {
   if not next_filled_row(edit reader) { fail Unreadable.missing_column(:date) }
 
   // A header may have any width, so a row that's joined to it by quotes would pass for headings.
-  if spans_lines(reader.row) and looks_like_record(reader.row.join(",")) {
-    fail Unreadable.quoted_record(reader.line)
-  }
-
+  if spans_lines(reader.row) { fail Unreadable.split_row(reader.line) }
   header = parse_header(reader.row)
 
   var records = List<Record>()
@@ -100,9 +97,10 @@ pub fn parse(text: Str) -> List<Record> {
 fn next_filled_row(edit reader: csv.Reader) -> Bool {
   while reader.next() {
     // Stray quotes on two lines, such as ditto marks, are valid CSV for one cell that holds all
-    // that's between them. That would silently drop a day.
-    if spans_lines(reader.row) and reader.row.any(text_in_cell => looks_like_record(text_in_cell)) {
-      fail Unreadable.quoted_record(reader.line)
+    // that's between them. That would silently drop a day. A record has at least four commas, or
+    // three if it's a cell short, and a row that took one in has to hold that many in its cells.
+    if spans_lines(reader.row) and reader.row.join("").count(",") >= 3 {
+      fail Unreadable.split_row(reader.line)
     }
 
     if not reader.row.all(text_in_cell => text_in_cell.is_blank()) { return true }
@@ -111,17 +109,8 @@ fn next_filled_row(edit reader: csv.Reader) -> Bool {
   false
 }
 
-fn spans_lines(row: [Text]) -> Bool { row.any(text_in_cell => text_in_cell.has('\n')) }
-
-// A record may have mistakes of its own, so this asks for little: commas enough for a date, deaths,
-// culls and feed, and one such value.
-fn looks_like_record(text: Str) -> Bool {
-  text.count(",") >= 3
-    and text.split_in(ascii_set(",\n")).any(part => is_date_or_number(unicode.trim(part)))
-}
-
-fn is_date_or_number(text: Str) -> Bool {
-  Date.parse(text) is not none or parse_kilograms(text) is not none
+fn spans_lines(row: [Text]) -> Bool {
+  row.any(text_in_cell => text_in_cell.has('\n') or text_in_cell.has('\r'))
 }
 
 fn parse_header(row: [Text]) -> Header {

@@ -95,8 +95,8 @@ test "ditto marks on two rows can't hide a record, wherever the notes are" {
   })
 
   expect refusal(rows.join(each("\n", "\r\n")))
-    == "line 2: a quote runs on into the next record. "
-      + "If it's a ditto or inch mark, remove it. If it's a note, put it on one line"
+    == "line 2: a quote runs on into the next line, "
+      + "so remove any ditto mark, or put the whole row on one line"
 }
 
 test "a quote in the header can't hide the first day" {
@@ -105,7 +105,7 @@ test "a quote in the header can't hide the first day" {
     2027-03-01,50,0,1,,feeders raised 2"
     2027-03-02,0,0,1,,
     """
-  expect parse(text) fails Unreadable.quoted_record(1)
+  expect parse(text) fails Unreadable.split_row(1)
 }
 
 test "quotes in the header can't turn the days into headings" {
@@ -124,7 +124,7 @@ test "quotes in the header can't turn the days into headings" {
       1.5,5, ",, ",0,"
       """,
   )
-  expect parse(text) fails Unreadable.quoted_record(1)
+  expect parse(text) fails Unreadable.split_row(1)
 }
 
 test "ditto marks can't hide a last day that has a slip of its own" {
@@ -135,7 +135,7 @@ test "ditto marks can't hide a last day that has a slip of its own" {
     2027-03-01,0,0,1,,"
     {last},"
     """
-  expect parse(text) fails Unreadable.quoted_record(2)
+  expect parse(text) fails Unreadable.split_row(2)
 }
 
 // Writes a line as a careless person might: one cell may be left out, blank or mistyped, and a note
@@ -253,25 +253,39 @@ test "if each line is a whole record, all are read or the file is refused, where
   }
 }
 
-test "a note may span lines, and have commas or a date" {
-  note = each("vet due\n2027-03-09", "a,b,c\nd,e,f", "a,b,c,d,e,2027-03-09")
+test "a note may span lines, and have two commas or a date" {
+  note = each("vet due\n2027-03-09", "a,b\nc,d", "1,2\r3,4", "a,\r\n\r\n,2027-03-09")
   expect parse("notes,{header}\"{note}\",2027-03-01,0,0,0,\n") == [day(1)]
 }
 
-test "a heading may span lines or be a number" {
-  heading = each("Water,\nlitres", "1")
+test "a heading may have commas or be a number" {
+  heading = each("Water, litres, by meter, at dawn", "1")
   expect parse("\"{heading}\",{header}90,2027-03-01,0,0,0,\n") == [day(1)]
+}
+
+test "a header that spans lines is refused, even with no comma in a heading" {
+  heading = each("Water", "Water,") + each("\n", "\r\n", "\r") + "litres"
+  expect parse("\n\"{heading}\",{header}90,2027-03-01,0,0,0,\n") fails Unreadable.split_row(2)
 }
 
 test "a sample's weights may span lines" {
   expect parse("{header}2027-03-01,0,0,0,\"40\n41\"\n") == [day(1, weights: [40, 41])]
 }
 
-test "a note that looks like a record is refused, unless it's on one line" {
-  expect parse(
-    "notes,{header}\"pens 1, 2, 3, 4\nwet\",2027-03-01,0,0,0,\n"
-  ) fails Unreadable.quoted_record(2)
-  expect parse("notes,{header}\"pens 1, 2, 3, 4 wet\",2027-03-01,0,0,0,\n") == [day(1)]
+test "a note with three commas is refused, unless it's on one line" {
+  note = each("pens 1, 2, 3, 4\nwet", "a,b,c\nd,e,f", ",,\n,")
+  split = note.replace("\n", each("\n", "\r\n", "\r"))
+  expect parse("notes,{header}\"{split}\",2027-03-01,0,0,0,\n") fails Unreadable.split_row(2)
+
+  whole = each(note.replace("\n", " "), "a,b,c,d,e,2027-03-09")
+  expect parse("notes,{header}\"{whole}\",2027-03-01,0,0,0,\n") == [day(1)]
+}
+
+test "the commas of a row that spans lines are counted over all its cells" {
+  start = "notes,notes,{header}\"hot, humid\","
+  end = ",2027-03-01,0,0,0,\"40\n41\"\n"
+  expect parse(start + `"pens 1, 2"` + end) == [day(1, weights: [40, 41])]
+  expect parse(start + `"pens 1, 2, 3"` + end) fails Unreadable.split_row(2)
 }
 
 test "a spreadsheet's export is read, whatever the order of its columns" {
