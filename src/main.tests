@@ -798,6 +798,25 @@ test "the last days have no FCR if no weight was gained in them" with scenarios 
   })
 }
 
+test "the last two birds of a large flock have a Recent FCR for what they gained" with scenarios {
+  rows: List<Text> = [
+    "2027-04-01,0,0,4500,2500 2500,24998,62495",
+    "2027-04-02,0,0,0.04,2510 2510,,",
+  ]
+  with_records("", () => {
+    expect ship("--birds 25000 --weight 2400 --min-sample 2 --last 1", rows).stdout.ends_with("""
+      Birds            2 alive of 25000, with 0 dead, 0 culled and 24998 shipped
+      Bird-days        25002 through 2027-04-02
+      Feed conversion  1.800 through 2027-04-02, adjusted for losses
+      Recent FCR       2.000 from 2027-04-02 through 2027-04-02
+      Uniformity       100.00% within 10% of the average on 2027-04-02
+      Shipped          62495.000 kg, averaging 2500.0 g after 1.0 days
+      Settlement       unavailable: 2 still alive
+
+      """)
+  })
+}
+
 test "the last days are a whole number, 1 or more" with scenarios {
   with_records(four_days, () => {
     outcome = flock("in.csv --min-sample 2 --last {each("0", "-1", "1.5", "7d", "week", "")}")
