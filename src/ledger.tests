@@ -72,18 +72,25 @@ test "an FCR needs a gain before any rounding, and 2 mg a bird is enough" (days:
   }
 }
 
-test "a recent FCR needs such a gain in its period, and 4 mg a bird is enough" (
+test "a recent FCR needs such a gain in its period, and 4 mg for each bird that began it is enough" (
   days: [FlatDay; 5],
+  many: u32,
 ) {
-  records = flat_records(days)
-  entries = build(setup, records)
+  // The 10 birds may be all that a far larger flock has left after its first day.
+  gone_early: Int = each(0, Int(many))
+  flock = Setup { ..setup, placed: setup.placed + gone_early }
+  var records = flat_records(days)
+  records[0].deaths += gone_early
+
+  entries = build(flock, records)
   grown = [0] + exact_growth(records)
   var gain = 0
   for at in reverse 0..grown.size - 1 {
-    gain += (entries[at].count.alive + records[at].deaths) * (grown[at + 1] - grown[at])
-    period = recent.period(setup.placed, entries, grown.size - 1 - at)
+    began = flock.placed - records[..at].sum(record => record.deaths)
+    gain += began * (grown[at + 1] - grown[at])
+    period = recent.period(flock.placed, entries, grown.size - 1 - at)
     if gain <= 0 { expect period?.ratio_thousandths is none }
-    if gain >= 4 * parts * setup.placed { expect period?.ratio_thousandths is not none }
+    if gain >= 4 * parts * began { expect period?.ratio_thousandths is not none }
   }
 }
 

@@ -216,7 +216,7 @@ pub fn Flock.recent(self, days: Int) -> Text {
 
   gained += left * @known_milligrams(last)
   dates = "from {date(@day_number(first))} through {date(@day_number(last))}"
-  if gained <= @placed or (gained < 2 * began and not @is_exact(first - 1)) {
+  if gained <= began or (gained < 2 * began and not @is_exact(first - 1)) {
     return "unavailable: no weight was gained {dates}"
   }
 
