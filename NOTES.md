@@ -25,10 +25,11 @@ None.
 16. A Recent FCR that isn't marked as rough begins at the starting weight or a usable sample, and ends
     at a usable sample or an empty house.
 17. If each line is a whole record, every one is read or the file is refused, wherever quotes fall.
+18. Rounding alone never gives a period an FCR.
 
 ## Other rules that a user would notice
 - Any gain above 1 mg a bird is divided by, however large the FCR. So chicks that have barely grown
-  show a huge one, even beside a gain of 0.000 kg. There's one exception, which keeps rule 7. If the
+  show a huge one, even beside a gain of 0.000 kg. There's one exception, which keeps rule 18. If the
   day before Recent FCR's period has an estimated weight, or an average that had to be rounded, the
   period also needs 2 mg for each bird that began it, since rounding alone can add nearly that much.
 - Feed, weights and loads take up to 3 decimals, and the percentage up to 2. More are refused, not

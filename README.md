@@ -154,8 +154,8 @@ An unavailable line has no such ending.
   placed counts as none, since rounding the weights to the milligram can add that much.
 - **Recent FCR** is the period's feed over its gain. Each is the running figure at its end, less that
   of the day before it, before they're rounded for printing. It's unavailable if no day has a measured
-  weight, or the period has no gain, with the same 1 mg allowed for rounding. If the weight of the day
-  before was itself estimated or rounded, it also needs 2 mg for each bird that began the period.
+  weight, or the period has no gain, with 1 mg allowed for rounding for each bird that began it. If the
+  weight of the day before was itself estimated or rounded, it also needs 2 mg for each of those birds.
 - **Uniformity** is for one day's sample. A bird exactly on the edge of the band is inside it. A load
   never counts in it, in Weighed or in the rule of 8 times.
 - **Shipped** covers every load. Its days are the average over the shipped birds, with the first record

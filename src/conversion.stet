@@ -26,11 +26,11 @@ spec fn lost_weight(records: [Record], weights: [Weight], days: Int) -> Int {
 // What the scale said of the birds that were shipped on these days, in milligrams.
 spec fn shipped_weight(days: [Record]) -> Int { 1000 * days.sum(day => day.load.weight.units) }
 
-spec fn is_ratio(ratio: i128?, feed_grams: Int, gain_milligrams: Int, placed: Int) -> Bool {
+spec fn is_ratio(ratio: i128?, feed_grams: Int, gain_milligrams: Int, birds: Int) -> Bool {
   match ratio {
     some(thousandths) =>
-      gain_milligrams > placed and is_rounded(thousandths, feed_grams * 1_000_000, gain_milligrams)
-    none => gain_milligrams <= placed
+      gain_milligrams > birds and is_rounded(thousandths, feed_grams * 1_000_000, gain_milligrams)
+    none => gain_milligrams <= birds
   }
 }
 
@@ -101,13 +101,14 @@ pub fn running_totals(
   days
 }
 
-pub fn ratio(feed_grams: i128, gain_milligrams: i128, placed: Birds) -> i128? {
+// `birds` is how many began the days that the feed and the gain are for.
+pub fn ratio(feed_grams: i128, gain_milligrams: i128, birds: Birds) -> i128? {
   proved require 0 <= feed_grams <= max_days * max_units
-  claim is_ratio(result, feed_grams, gain_milligrams, placed)
+  claim is_ratio(result, feed_grams, gain_milligrams, birds)
 
   // Rounding an average, and then an estimate, can add half a milligram each to a bird's weight. So
   // up to a milligram a bird may be no gain at all.
-  if gain_milligrams <= placed { return none }
+  if gain_milligrams <= birds { return none }
   (feed_grams * 1_000_000).div_round(gain_milligrams, :half_up)
 }
 

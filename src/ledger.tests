@@ -88,7 +88,7 @@ test "a recent FCR needs such a gain in its period, and 4 mg for each bird that 
   for at in reverse 0..grown.size - 1 {
     began = flock.placed - records[..at].sum(record => record.deaths)
     gain += began * (grown[at + 1] - grown[at])
-    period = recent.period(flock.placed, entries, grown.size - 1 - at)
+    period = recent.period(entries, grown.size - 1 - at)
     if gain <= 0 { expect period?.ratio_thousandths is none }
     if gain >= 4 * parts * began { expect period?.ratio_thousandths is not none }
   }

@@ -4,7 +4,7 @@ import ./census { is_possible, max_days }
 import ./conversion
 import ./ledger { Entry, Setup, has_counts, has_running_totals }
 import ./records { Record }
-import ./units { Days, Placed, is_rounded }
+import ./units { Birds, Days, is_rounded }
 
 pub data Period {
   from: Date,
@@ -49,16 +49,14 @@ spec fn names_unsampled(period: Period, entries: [Entry], first: Int, last: Int)
 
 // Whether `period` is for the entries from `first` through `last`. Its feed is that of their own
 // records, each once.
-spec fn covers(period: Period, placed: Int, entries: [Entry], first: Int, last: Int) -> Bool {
+spec fn covers(period: Period, entries: [Entry], first: Int, last: Int) -> Bool {
   if not (0 <= first <= last < entries.size) { return false }
   feed_grams = entries[first..last + 1].sum(day => day.record.feed.units)
   before = gain_after(entries[..first]) else return false
   after = gain_after(entries[..last + 1]) else return false
   gain = after - before
-  has_gain = gain > placed
-    and (first == 0
-      or is_unrounded(entries[first - 1])
-      or gain >= 2 * entries[first - 1].count.alive)
+  began = entries[first].count.began
+  has_gain = gain > began and (first == 0 or is_unrounded(entries[first - 1]) or gain >= 2 * began)
   period.from == entries[first].record.date
     and period.through == entries[last].record.date
     and names_unsampled(period, entries, first, last)
@@ -70,14 +68,14 @@ spec fn covers(period: Period, placed: Int, entries: [Entry], first: Int, last: 
 
 // Returns the `days` days that end on the latest measured weight, or as many as there are. Returns
 // none if no day has one.
-pub fn period(placed: Placed, entries: [Entry], days: Days) -> Period? {
+pub fn period(entries: [Entry], days: Days) -> Period? {
   proved require entries.size <= max_days and has_running_totals(entries)
   claim never panics
   claim (result is none) == every entry in entries { entry.measured is none }
   claim if result is some(found) {
     any last in 0..entries.size {
       is_last_measured(entries, last)
-        and covers(found, placed, entries, if days <= last { last - days + 1 } else { 0 }, last)
+        and covers(found, entries, if days <= last { last - days + 1 } else { 0 }, last)
     }
   }
 
@@ -88,11 +86,12 @@ pub fn period(placed: Placed, entries: [Entry], days: Days) -> Period? {
   (feed, gain) = (feed_through - feed_before, gain_through - gain_before)
   prove feed == entries[first..last + 1].sum(day => day.record.feed.units)
   proof bound_feed(entries[first..last + 1])
-  is_doubtful = first > 0 and may_be_rounding(gain, entries[first - 1])
+  began = entries[first].count.began
+  is_doubtful = first > 0 and may_be_rounding(gain, began, entries[first - 1])
   Period {
     from: entries[first].record.date,
     through: entries[last].record.date,
-    ratio_thousandths: if is_doubtful { none } else { conversion.ratio(feed, gain, placed) },
+    ratio_thousandths: if is_doubtful { none } else { conversion.ratio(feed, gain, began) },
     unsampled: unsampled_end(entries[..first], entries[last]),
   }
 }
@@ -109,8 +108,8 @@ fn unsampled_end(earlier: [Entry], last_day: Entry) -> Date? {
 
 // `conversion.ratio` allows a milligram a bird for rounding the weights that a gain ends at. If the
 // weight that it starts from was rounded too, that can add almost another.
-fn may_be_rounding(gain_milligrams: i128, day_before: Entry) -> Bool {
-  gain_milligrams < 2 * i128(day_before.count.alive) and not has_exact_weight(day_before)
+fn may_be_rounding(gain_milligrams: i128, began: Birds, day_before: Entry) -> Bool {
+  gain_milligrams < 2 * i128(began) and not has_exact_weight(day_before)
 }
 
 // Whether the day's weight was measured, and came to a whole number of milligrams.
@@ -141,15 +140,15 @@ pub proof fn agrees_with_dates(setup: Setup, records: [Record], entries: [Entry]
   require has_counts(entries, setup, records) and entries.size <= max_days
   require has_running_totals(entries)
   require every at in 0..records.size { is_possible(setup.placed, records, at) }
-  claim if period(setup.placed, entries, days) is some(found) {
+  claim if period(entries, days) is some(found) {
     found.from.day_number()
       == max(found.through.day_number() - days + 1, records[0].date.day_number())
   }
 
-  claim if period(setup.placed, entries, days) is some(found) {
+  claim if period(entries, days) is some(found) {
     any first in 0..records.size {
       any last in 0..records.size {
-        covers(found, setup.placed, entries, first, last)
+        covers(found, entries, first, last)
           and every at, record in records { found.has_date(record.date) == (first <= at <= last) }
       }
     }

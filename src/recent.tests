@@ -7,7 +7,7 @@ import ./units { Weight }
 const setup = Setup { placed: 10, start_weight: 100, min_sample: 2, tolerance: 10 }
 
 fn last_days(records: [Record], days: Days) -> Period? {
-  period(setup.placed, ledger.build(setup, records), days)
+  period(ledger.build(setup, records), days)
 }
 
 fn days_from(first: Int, last: Int, ratio_thousandths: i128?, unsampled: Int? = none) -> Period {
@@ -57,7 +57,7 @@ test "a period may have a ratio, though the flock has none" {
   expect last_days(records, 2) == days_from(1, 2, none)
 }
 
-test "a period's ratio needs a gain of more than a milligram for each bird that was placed" {
+test "a period's ratio needs a gain of more than a milligram for each bird that began it" {
   records = [
     day(1, weights: [200, 200]),
     day(2, deaths: 1, feed: 1, weights: [200.002, 200.002]),
@@ -65,6 +65,19 @@ test "a period's ratio needs a gain of more than a milligram for each bird that 
   ]
 
   expect last_days(records, 2) == days_from(2, 3, 90_909_091)
+}
+
+test "birds that were lost or shipped before the period add nothing to that allowance" {
+  // The 4 birds that began the period gain 4 mg or 5 mg in all.
+  lost_at: Weight = each(200.001, 200.002)
+  records = [
+    day(1, deaths: 2, culls: 1, weights: [200, 200], shipped: 3, kg: 0.6),
+    day(2, deaths: 1, feed: 1, weights: [lost_at, lost_at]),
+    day(3, weights: [200.001, 200.001]),
+  ]
+
+  expect last_days(records, 2)
+    == days_from(2, 3, if lost_at == 200.002 { 200_000_000 } else { none })
 }
 
 test "there's no ratio when only the rounding at both ends of the period makes a gain" {

@@ -121,7 +121,7 @@ fn summary_top(setup: Setup, flock: Closing) -> Text {
 fn recent_line(setup: Setup, entries: [Entry], days: Days) -> Text {
   proved require entries.size <= max_days and has_running_totals(entries)
 
-  "Recent FCR       {closing_recent(setup, recent.period(setup.placed, entries, days))}\n"
+  "Recent FCR       {closing_recent(setup, recent.period(entries, days))}\n"
 }
 
 fn summary_rest(setup: Setup, flock: Closing) -> Text {

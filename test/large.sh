@@ -60,6 +60,15 @@ echo "9999-12-31,0,0,$heaviest,0.001 0.001" >> swing.csv
 "$PROGRAM" swing.csv --birds $most --weight 0.001 --min-sample 2 --last 1 > out
 expect_line 'Recent FCR       unavailable: no weight was gained from 9999-12-31 through 9999-12-31'
 
+# Its last two birds gain 10 g each.
+cat > last_two.csv <<END
+$header
+9999-12-30,9223372036854775805,0,$heaviest,2500 2500
+9999-12-31,0,0,0.04,2510 2510
+END
+"$PROGRAM" last_two.csv --birds $most --weight 2400 --min-sample 2 --last 1 > out
+expect_line 'Recent FCR       2.000 from 9999-12-31 through 9999-12-31'
+
 # Ten of the heaviest loads, of 10 g birds, take all but 7 of the largest flock.
 echo "$header,shipped,shipped_kg" > loads.csv
 for day in 21 22 23 24 25 26 27 28 29 30; do
