@@ -211,7 +211,8 @@ Also proved:
 
 Only tested:
 - **That rounding never gives an FCR to a flock or a period that gained nothing.** Generated flocks are
-  compared with their gain in exact fractions. They ship no birds, and loads have just a few examples.
+  compared with their gain in exact fractions. Some are the last birds of a far larger flock, and some
+  ship loads, though for the running FCR, loads have just a few examples.
 - **Reading the options and the CSV rightly.** Generated records are read back from untidy layouts,
   and damaged files are tried. Files with stray quotes and other slips have to be refused, or have
   every day read.

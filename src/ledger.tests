@@ -1,7 +1,8 @@
+import random
 import time
 import ./fixtures { day }
 import ./recent
-import ./units { Grams }
+import ./units { Grams, Kilograms }
 
 const setup = Setup { placed: 10, start_weight: 40, min_sample: 3, tolerance: 10 }
 
@@ -35,13 +36,27 @@ data FlatDay { deaths: Losses, weighed: [MilligramsOver?; 5] }
 // days between two of them, is a whole number.
 const parts = 60 * 60
 
-// What a bird has gained on each day as far as the last usable sample, in parts, with no rounding.
+// What a bird has gained by that day's sample, or else its load, in parts, with no rounding.
+fn exact_average(record: Record) -> Int? {
+  (milligrams, birds) = if record.weights.size >= setup.min_sample {
+    (record.weights.sum(weight => weight.units), record.weights.size)
+  } else {
+    (1000 * record.load.weight.units, Int(record.load.birds))
+  }
+
+  if birds == 0 {
+    none
+  } else {
+    milligrams * parts / birds - setup.start_weight.units * parts
+  }
+}
+
+// The same for each day, as far as the last that has either.
 fn exact_growth(records: [Record]) -> List<Int> {
   var grown = List<Int>()
   for at, record in records {
-    if record.weights.size < setup.min_sample { continue }
-    total = record.weights.sum(weight => weight.units - setup.start_weight.units)
-    (from, to) = (grown.last() else 0, total * parts / record.weights.size)
+    to = exact_average(record) else continue
+    from = grown.last() else 0
     steps = at + 1 - grown.size
     for step in 1..=steps { grown.push(from + (to - from) * step / steps) }
   }
@@ -91,6 +106,43 @@ test "a recent FCR needs such a gain in its period, and 4 mg for each bird that 
     period = recent.period(entries, grown.size - 1 - at)
     if gain <= 0 { expect period?.ratio_thousandths is none }
     if gain >= 4 * parts * began { expect period?.ratio_thousandths is not none }
+  }
+}
+
+// Up to five days on which each sample and load is within 2 mg a bird of the start. The scale reads
+// in grams, so that takes loads of thousands.
+fn flat_loads(placed: Int, edit rng: random.Rng) -> List<Record> {
+  start = setup.start_weight.units
+  var records = List<Record>(), left = placed
+  while left > 0 and records.size < 5 {
+    deaths = min(1000 * rng.below(3), left)
+    shipped = min(1000 * rng.below(4), left - deaths)
+    left -= deaths + shipped
+    kg = Kilograms.units(if shipped == 0 { 0 } else { shipped * start / 1000 - 2 + rng.below(5) })
+    weights: List<Weight> =
+      List.filled_by(rng.below(6), _ => Weight(Grams.units(start - 2 + rng.below(5))))
+    records.push(day(records.size + 1, deaths, feed: 1, weights: weights, shipped: shipped, kg: kg))
+  }
+
+  records
+}
+
+test "rounding the loads' averages never gives a period an FCR either" (seed: u64) {
+  flock = Setup { ..setup, placed: 10_000 }  // So each load is at least a tenth.
+  var rng = random.new(seed)
+  for _ in 0..200 {  // Few periods have a gain that rounding could turn.
+    records = flat_loads(flock.placed, edit rng)
+    entries = build(flock, records)
+    grown = [0] + exact_growth(records)
+    var gain = 0
+    for at in reverse 0..grown.size - 1 {
+      (began, load) = (entries[at].count.began, records[at].load)
+      gained_by_load = (1000 * load.weight.units - load.birds * flock.start_weight.units) * parts
+      gain += (began - load.birds) * grown[at + 1] + gained_by_load - began * grown[at]
+      period = recent.period(entries, grown.size - 1 - at)
+      if gain <= 0 { expect period?.ratio_thousandths is none }
+      if gain >= 4 * parts * began { expect period?.ratio_thousandths is not none }
+    }
   }
 }
 
