@@ -227,6 +227,18 @@ fn as_one_row(lines: [List<Text>], others: [Int], line_break: Str, edit rng: ran
   text
 }
 
+// Writes the lines as one wider row, with quotes around just the two cells at each line break.
+fn as_wide_row(lines: [List<Text>], line_break: Str) -> Text {
+  var cells = copy lines[0]
+  for line in lines[1..] {
+    last = cells.size - 1
+    cells[last] = "\"{cells[last]}{line_break}{line[0]}\""
+    cells.extend(line[1..])
+  }
+
+  cells.join(",")
+}
+
 test "if each line is a whole record, all are read or the file is refused, wherever quotes fall" (
   seed: u64,
 ) {
@@ -240,8 +252,14 @@ test "if each line is a whole record, all are read or the file is refused, where
     // Up to three lines in a row, which may include the header, are joined.
     first = rng.below(lines.size)
     end = min(first + 1 + rng.below(3), lines.size)
+    joined = if rng.below(4) == 0 {
+      as_wide_row(lines[first..end], line_break)
+    } else {
+      as_one_row(lines[first..end], others, line_break, edit rng)
+    }
+
     rows = lines[..first].map(line => line.join(","))
-      + [as_one_row(lines[first..end], others, line_break, edit rng)]
+      + [joined]
       + lines[end..].map(line => line.join(","))
     var text = rows.join("\n")
     if rng.below(4) == 0 {
