@@ -47,11 +47,12 @@ A CSV file, or `-` for standard input, with one row for every day, in order:
 
 `feed_kg` is what the whole flock ate that day. `weights_g` has each weighed bird's weight, with
 spaces between them, and is the only one of these cells that may be empty. Other columns, such as
-notes, are ignored.
+notes, are ignored. Feed and the starting weight are believed as typed, even in the wrong unit.
 
 Two optional columns, which come together, give the day's load of live birds: `shipped` is how many,
 and `shipped_kg` is their total weight. Empty means 0. A load is refused with its date unless it
-averages from 10 g to 200 kg a bird, and no birds means no kilograms.
+averages from 10 g to 200 kg a bird, and no birds means no kilograms. Loads under other headings are
+ignored, so their birds still count as alive.
 
 Ditto marks (") on two lines make one row of both, which could hide a day. So a row that spans lines is
 refused when its cells together hold three or more commas, and a header that spans lines always is. A
@@ -107,11 +108,12 @@ prints
     Settlement       FCR 1.674, livability 96.89%
 
 Until the last bird has gone, the last line reads like `unavailable: 17305 still alive`. If no bird was
-shipped, the ledger has no Shipped column, and no lines about shipping. There are four limits:
+shipped, the ledger has no Shipped column, and no lines about shipping. There are five limits:
 - A day's loads are added together. Enter their total birds and kilograms in that day's one row.
 - A wrong load within the range is believed.
 - A load of under a tenth of its day's birds never sets the flock's weight, but a larger pick of heavy
   or light birds is still believed.
+- On a thinning day, weigh after the catch. That day's sample stands for the birds that are left.
 - Settlement assumes that the records begin at placement. Feed and losses before the first record
   aren't in it.
 
@@ -149,7 +151,7 @@ An unavailable line has no such ending.
   comes first, since thinning may pick the heavy birds.
 - **Gain** is what the living birds weigh, plus what the lost and shipped ones weighed, less what the
   flock weighed at the start. A lost bird is taken to weigh the flock's average for the day it was
-  lost. A load counts at exactly its kilograms, however few its birds.
+  lost, even if it's a culled runt. A load counts at exactly its kilograms, however few its birds.
 - **Feed conversion (FCR)** is all the feed so far over that gain. A gain of up to 1 mg for each bird
   placed counts as none, since rounding the weights to the milligram can add that much.
 - **Recent FCR** is the period's feed over its gain. Each is the running figure at its end, less that
@@ -211,11 +213,11 @@ Also proved:
 
 Only tested:
 - **That rounding never gives an FCR to a flock or a period that gained nothing.** Generated flocks are
-  compared with their gain in exact fractions. Some are the last birds of a far larger flock, and some
-  ship loads, though for the running FCR, loads have just a few examples.
+  compared with their gain in exact fractions. For a period, some are the last birds of a far larger
+  flock, and some ship loads. For the running FCR, loads have just a few examples.
 - **Reading the options and the CSV rightly.** Generated records are read back from untidy layouts,
   and damaged files are tried. Files with stray quotes and other slips have to be refused, or have
-  every day read.
+  every day read. So do files of whole records that quotes join into one row.
 - **Printing each figure in its place,** with the right decimals and words. The table, the summary and
   a rejection's message are compared with a model that follows each bird, on generated options and
   records for up to 60 birds. The examples above are tests too.
