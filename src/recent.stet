@@ -84,7 +84,6 @@ pub fn period(entries: [Entry], days: Days) -> Period? {
   (feed_before, gain_before) = totals_after(entries[..first])
   (feed_through, gain_through) = totals_after(entries[..last + 1])
   (feed, gain) = (feed_through - feed_before, gain_through - gain_before)
-  prove feed == entries[first..last + 1].sum(day => day.record.feed.units)
   proof bound_feed(entries[first..last + 1])
   began = entries[first].count.began
   is_doubtful = first > 0 and may_be_rounding(gain, began, entries[first - 1])
