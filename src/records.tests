@@ -249,9 +249,9 @@ test "if each line is a whole record, all are read or the file is refused, where
   for _ in 0..100 {
     (lines, others) = whole_lines(records, columns, 1 + rng.below(9), edit rng)
 
-    // Up to three lines in a row, which may include the header, are joined.
+    // Some lines in a row, which may be the whole file, are joined.
     first = rng.below(lines.size)
-    end = min(first + 1 + rng.below(3), lines.size)
+    end = first + 1 + rng.below(lines.size - first)
     joined = if rng.below(4) == 0 {
       as_wide_row(lines[first..end], line_break)
     } else {
