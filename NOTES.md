@@ -4,32 +4,29 @@
 None.
 
 ## Rules that must always hold
-1. I can't lose and ship more birds in a day than I had that day. A record that says so is rejected
-   with its date, and one that doesn't isn't rejected for its numbers of birds.
-2. Every bird that I started with is alive, dead, culled or shipped, and none is counted twice.
-3. Bird-days add up each day's living birds. A bird adds none after the day it was lost or shipped.
-4. Feed conversion is all the feed eaten over all the weight gained, and a lost bird's gain counts
-   at its weight when it was lost.
-5. An estimated weight is never outside the two measured weights on either side of it.
-6. Uniformity is the share of a sample's birds that are within my percentage of its average.
-7. I'm never shown a figure that rests on too thin a sample, or on no gain. It's shown as unavailable.
-   Shipped and Settlement rest on neither, since every shipped bird was weighed.
-8. No ledger rests on a sample whose heaviest bird is more than 8 times its lightest.
-9. No ledger rests on weights from a day that began with no birds.
-10. A record that can be read, is for the next day and breaks none of 1, 8 and 9 is never rejected.
-11. Shipped birds count at exactly the scale's weight, never at a sample's or an estimate.
-12. No settlement is shown while a bird is alive, and no sample changes it.
-13. Asking for the last days changes no other figure or line.
-14. The period of the last days has the feed of each of its days once, and of no other day.
-15. A load of under a tenth of the birds that began its day never sets the flock's weight.
-16. A Recent FCR that isn't marked as rough begins at the starting weight or a usable sample, and ends
+1. A record that can be read is rejected, with its date, just when it isn't for the next day, loses and
+   ships more birds than began that day, has weights on a day that began with no birds, or has a
+   weight that's more than 8 times another. No ledger rests on such a record.
+2. If each line is a whole record, every one is read or the file is refused, wherever quotes fall.
+3. Every bird that I started with is alive, dead, culled or shipped, and none is counted twice.
+4. Bird-days add up each day's living birds. A bird adds none after the day it was lost or shipped.
+5. Feed conversion is all the feed eaten over all the weight gained. A lost bird counts at its weight
+   when it was lost, and a shipped bird at exactly the scale's, never at a sample's or an estimate.
+6. An estimated weight is never outside the two measured weights on either side of it.
+7. A load of under a tenth of the birds that began its day never sets the flock's weight.
+8. Uniformity is the share of a sample's birds that are within my percentage of its average.
+9. A figure that would rest on too thin a sample, or on no gain, is shown as unavailable. Rounding
+   alone never makes a gain, for the flock or for a period. Shipped and Settlement need neither a
+   sample nor a gain, since every shipped bird was weighed.
+10. No settlement is shown while a bird is alive, and no sample changes it.
+11. Recent FCR has the feed of each day of its period once, and of no other day. Asking for it changes
+    no other figure or line.
+12. A Recent FCR that isn't marked as rough begins at the starting weight or a usable sample, and ends
     at a usable sample or an empty house.
-17. If each line is a whole record, every one is read or the file is refused, wherever quotes fall.
-18. Rounding alone never gives a period an FCR.
 
 ## Other rules that a user would notice
 - Any gain above 1 mg a bird is divided by, however large the FCR. So chicks that have barely grown
-  show a huge one, even beside a gain of 0.000 kg. There's one exception, which keeps rule 18. If the
+  show a huge one, even beside a gain of 0.000 kg. There's one exception, which keeps rule 9. If the
   day before Recent FCR's period has an estimated weight, or an average that had to be rounded, the
   period also needs 2 mg for each bird that began it, since rounding alone can add nearly that much.
 - Feed, weights and loads take up to 3 decimals, and the percentage up to 2. More are refused, not
