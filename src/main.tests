@@ -22,6 +22,24 @@ fn refused(message: Str) -> CommandResult {
   CommandResult { exit_code: 1, stderr: "flock: {message}\n" }
 }
 
+// The key that's printed under the table.
+fn key(min_sample: Int) -> Text {
+  """
+    Feed, gain and FCR (feed conversion) are running figures, and gain includes the lost birds'.
+    ~ is estimated between samples. n/a is unavailable: uniformity needs {min_sample} birds weighed that day,
+    weight and gain need such a sample that day or later, and FCR also needs a gain above 1 mg a bird.
+    """
+}
+
+// The same, for a flock that has shipped birds.
+fn key_with_loads(min_sample: Int) -> Text {
+  """
+    {key(min_sample)}
+    Shipped birds count at their own weight. A load of {min_sample} birds also gives a weight, but no uniformity,
+    if it's at least a tenth of the birds that began its day.
+    """
+}
+
 test "the ledger has a line for each day, a key and a summary" with scenarios {
   with_records(
     "2027-03-01,2,1,1.5,\n2027-03-02,0,0,2,{ten_weights}\n2027-03-03,0,0,2.25,70 90\n",
@@ -32,9 +50,7 @@ test "the ledger has a line for each day, a key and a summary" with scenarios {
         2027-03-02       0      0     97        197       10      80.00%      60.0    3.500    1.970  1.777
         2027-03-03       0      0     97        294        2         n/a       n/a    5.750      n/a    n/a
 
-        Feed, gain and FCR (feed conversion) are running figures, and gain includes the lost birds'.
-        ~ is estimated between samples. n/a is unavailable: uniformity needs 10 birds weighed that day,
-        weight and gain need such a sample that day or later, and FCR also needs a gain above 1 mg a bird.
+        {key(min_sample: 10)}
 
         Birds            97 alive of 100, with 2 dead and 1 culled
         Bird-days        294 through 2027-03-03
@@ -159,9 +175,7 @@ test "a runt may weigh exactly an eighth of the heaviest bird" with scenarios {
         Date        Deaths  Culls  Alive  Bird-days  Weighed  Uniformity  Weight g  Feed kg  Gain kg    FCR
         2027-04-01       1      0     99        100        4       0.00%    1200.0   16.000   10.000  1.600
 
-        Feed, gain and FCR (feed conversion) are running figures, and gain includes the lost birds'.
-        ~ is estimated between samples. n/a is unavailable: uniformity needs 4 birds weighed that day,
-        weight and gain need such a sample that day or later, and FCR also needs a gain above 1 mg a bird.
+        {key(min_sample: 4)}
 
         Birds            99 alive of 100, with 1 dead and 0 culled
         Bird-days        100 through 2027-04-01
@@ -196,9 +210,7 @@ test "birds may be weighed on their last day, and feed still counts after it" wi
         2027-03-02       0    100      0        200        2     100.00%      60.0    2.000    1.800  1.111
         2027-03-03       0      0      0        200        0         n/a       n/a    2.500      n/a    n/a
 
-        Feed, gain and FCR (feed conversion) are running figures, and gain includes the lost birds'.
-        ~ is estimated between samples. n/a is unavailable: uniformity needs 2 birds weighed that day,
-        weight and gain need such a sample that day or later, and FCR also needs a gain above 1 mg a bird.
+        {key(min_sample: 2)}
 
         Birds            0 alive of 100, with 0 dead and 100 culled
         Bird-days        200 through 2027-03-03
@@ -351,9 +363,7 @@ test "the ledger says nothing of shipping if no bird was shipped" with scenarios
         2027-03-01       1      0     99        100        0         n/a     ~56.0    1.500    1.400  1.071
         2027-03-02       0      1     98        199        2     100.00%      70.0    3.300    2.786  1.184
 
-        Feed, gain and FCR (feed conversion) are running figures, and gain includes the lost birds'.
-        ~ is estimated between samples. n/a is unavailable: uniformity needs 2 birds weighed that day,
-        weight and gain need such a sample that day or later, and FCR also needs a gain above 1 mg a bird.
+        {key(min_sample: 2)}
 
         Birds            98 alive of 100, with 1 dead and 1 culled
         Bird-days        199 through 2027-03-02
@@ -406,11 +416,7 @@ test "a flock is followed through a thinning and a final catch to its settlement
         2027-04-03       3      0        0    693       2694        0         n/a   ~2200.0  430.000  269.400  1.596
         2027-04-04       0      3      690      0       3387        0         n/a    2300.0  555.000  338.700  1.639
 
-        Feed, gain and FCR (feed conversion) are running figures, and gain includes the lost birds'.
-        ~ is estimated between samples. n/a is unavailable: uniformity needs 10 birds weighed that day,
-        weight and gain need such a sample that day or later, and FCR also needs a gain above 1 mg a bird.
-        Shipped birds count at their own weight. A load of 10 birds also gives a weight, but no uniformity,
-        if it's at least a tenth of the birds that began its day.
+        {key_with_loads(min_sample: 10)}
 
         Birds            0 alive of 1000, with 6 dead, 4 culled and 990 shipped
         Bird-days        3387 through 2027-04-04
@@ -439,11 +445,7 @@ test "a sample gives its day's weight beside a heavier load, and the settlement 
         2027-04-02       2      0       30     68        200        3     100.00%    2000.0   34.000   29.500  1.153
         2027-04-03       0      0        2     66        268        0         n/a       n/a   46.000      n/a    n/a
 
-        Feed, gain and FCR (feed conversion) are running figures, and gain includes the lost birds'.
-        ~ is estimated between samples. n/a is unavailable: uniformity needs 3 birds weighed that day,
-        weight and gain need such a sample that day or later, and FCR also needs a gain above 1 mg a bird.
-        Shipped birds count at their own weight. A load of 3 birds also gives a weight, but no uniformity,
-        if it's at least a tenth of the birds that began its day.
+        {key_with_loads(min_sample: 3)}
 
         Birds            66 alive of 100, with 2 dead, 0 culled and 32 shipped
         Bird-days        268 through 2027-04-03
@@ -471,11 +473,7 @@ test "a load of the minimum sample gives a weight, and one a bird smaller doesn'
         2027-04-02       1      0       10     80        191        2         n/a    2000.0   29.000   21.800  1.330
         2027-04-03       0      0        9     71        271        0         n/a       n/a   42.000      n/a    n/a
 
-        Feed, gain and FCR (feed conversion) are running figures, and gain includes the lost birds'.
-        ~ is estimated between samples. n/a is unavailable: uniformity needs 10 birds weighed that day,
-        weight and gain need such a sample that day or later, and FCR also needs a gain above 1 mg a bird.
-        Shipped birds count at their own weight. A load of 10 birds also gives a weight, but no uniformity,
-        if it's at least a tenth of the birds that began its day.
+        {key_with_loads(min_sample: 10)}
 
         Birds            71 alive of 100, with 1 dead, 0 culled and 28 shipped
         Bird-days        271 through 2027-04-03
@@ -530,11 +528,7 @@ test "a load of exactly a tenth of its day's birds gives a weight, and a smaller
         2027-04-02       0      0       20    180        419        0         n/a    2100.0   62.000   26.700  2.322
         2027-04-03      20      0       17    143        599        0         n/a       n/a   90.000      n/a    n/a
 
-        Feed, gain and FCR (feed conversion) are running figures, and gain includes the lost birds'.
-        ~ is estimated between samples. n/a is unavailable: uniformity needs 10 birds weighed that day,
-        weight and gain need such a sample that day or later, and FCR also needs a gain above 1 mg a bird.
-        Shipped birds count at their own weight. A load of 10 birds also gives a weight, but no uniformity,
-        if it's at least a tenth of the birds that began its day.
+        {key_with_loads(min_sample: 10)}
 
         Birds            143 alive of 219, with 20 dead, 0 culled and 56 shipped
         Bird-days        599 through 2027-04-03
@@ -560,11 +554,7 @@ test "a flock with no measured weight is still settled" with scenarios {
         2027-04-02       1      0        4      0         13        0         n/a       n/a    2.000      n/a  n/a
         2027-04-03       0      0        0      0         13        0         n/a       n/a    2.500      n/a  n/a
 
-        Feed, gain and FCR (feed conversion) are running figures, and gain includes the lost birds'.
-        ~ is estimated between samples. n/a is unavailable: uniformity needs 10 birds weighed that day,
-        weight and gain need such a sample that day or later, and FCR also needs a gain above 1 mg a bird.
-        Shipped birds count at their own weight. A load of 10 birds also gives a weight, but no uniformity,
-        if it's at least a tenth of the birds that began its day.
+        {key_with_loads(min_sample: 10)}
 
         Birds            0 alive of 8, with 1 dead, 0 culled and 7 shipped
         Bird-days        13 through 2027-04-03
@@ -597,9 +587,7 @@ test "the last days' feed conversion comes straight after the flock's" with scen
         2027-03-03       2      0     98        300        0         n/a    ~190.0   19.000   15.000  1.267
         2027-03-04       0      1     97        398        2     100.00%     240.0   29.000   19.900  1.457
 
-        Feed, gain and FCR (feed conversion) are running figures, and gain includes the lost birds'.
-        ~ is estimated between samples. n/a is unavailable: uniformity needs 2 birds weighed that day,
-        weight and gain need such a sample that day or later, and FCR also needs a gain above 1 mg a bird.
+        {key(min_sample: 2)}
 
         Birds            97 alive of 100, with 2 dead and 1 culled
         Bird-days        398 through 2027-03-04
@@ -624,9 +612,7 @@ test "the last days end on a measured weight, and may follow an estimate" with s
         2027-03-05       1      0     96        495        0         n/a       n/a   41.000      n/a    n/a
         2027-03-06       0      0     96        591        1         n/a       n/a   54.000      n/a    n/a
 
-        Feed, gain and FCR (feed conversion) are running figures, and gain includes the lost birds'.
-        ~ is estimated between samples. n/a is unavailable: uniformity needs 2 birds weighed that day,
-        weight and gain need such a sample that day or later, and FCR also needs a gain above 1 mg a bird.
+        {key(min_sample: 2)}
 
         Birds            96 alive of 100, with 3 dead and 1 culled
         Bird-days        591 through 2027-03-06
@@ -655,11 +641,7 @@ test "the last days may have loads, and end on one" with scenarios {
         2027-03-03       0      0        0     69        269        0         n/a   ~2400.0   47.000   36.900  1.274
         2027-03-04       0      1       68      0        338        0         n/a    2500.0   62.000   43.800  1.416
 
-        Feed, gain and FCR (feed conversion) are running figures, and gain includes the lost birds'.
-        ~ is estimated between samples. n/a is unavailable: uniformity needs 2 birds weighed that day,
-        weight and gain need such a sample that day or later, and FCR also needs a gain above 1 mg a bird.
-        Shipped birds count at their own weight. A load of 2 birds also gives a weight, but no uniformity,
-        if it's at least a tenth of the birds that began its day.
+        {key_with_loads(min_sample: 2)}
 
         Birds            0 alive of 100, with 1 dead, 1 culled and 98 shipped
         Bird-days        338 through 2027-03-04
@@ -752,9 +734,7 @@ test "the last days' gain is worked out before it's rounded for printing" with s
         2027-03-01       0      0      1          1        2     100.00%      40.4    0.002    0.000  5.000
         2027-03-02       0      0      1          2        2     100.00%      42.0    0.005    0.002  2.500
 
-        Feed, gain and FCR (feed conversion) are running figures, and gain includes the lost birds'.
-        ~ is estimated between samples. n/a is unavailable: uniformity needs 2 birds weighed that day,
-        weight and gain need such a sample that day or later, and FCR also needs a gain above 1 mg a bird.
+        {key(min_sample: 2)}
 
         Birds            1 alive of 1, with 0 dead and 0 culled
         Bird-days        2 through 2027-03-02
@@ -775,9 +755,7 @@ test "the last days have no FCR if no day has a measured weight" with scenarios 
         2027-03-01       0      0    100        100        0         n/a       n/a    5.000      n/a  n/a
         2027-03-02       1      0     99        200        2         n/a       n/a   11.000      n/a  n/a
 
-        Feed, gain and FCR (feed conversion) are running figures, and gain includes the lost birds'.
-        ~ is estimated between samples. n/a is unavailable: uniformity needs 10 birds weighed that day,
-        weight and gain need such a sample that day or later, and FCR also needs a gain above 1 mg a bird.
+        {key(min_sample: 10)}
 
         Birds            99 alive of 100, with 1 dead and 0 culled
         Bird-days        200 through 2027-03-02
