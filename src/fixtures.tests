@@ -1,8 +1,18 @@
-// Builds records for the tests.
+// Builds records for the tests, as values and as CSV.
 import time { Date }
 import ./loads { Load }
 import ./records { Record }
 import ./units { Amount, Birds, Weight }
+
+pub const header = "date,deaths,culls,feed_kg,weights_g\n"
+pub const load_header = "date,deaths,culls,feed_kg,weights_g,shipped,shipped_kg\n"
+pub const ten_weights = "53 55 60 60 60 60 60 60 65 67"
+
+// A file that has these rows below its header.
+pub fn csv(rows: [Text]) -> Text { header + rows.map(row => "{row}\n").join("") }
+
+// The same, for rows that end with a load's two cells.
+pub fn csv_with_loads(rows: [Text]) -> Text { load_header + rows.map(row => "{row}\n").join("") }
 
 // The date of a flock's nth day, where the first is 2027-03-01.
 pub fn date(n: Int) -> Date {

@@ -1,13 +1,11 @@
 // These tests run the real main on a simulated machine.
 import server/scenarios { CommandResult, run_command }
+import ./fixtures { header, load_header, ten_weights }
 import ./model
 
-const header = "date,deaths,culls,feed_kg,weights_g\n"
-const load_header = "date,deaths,culls,feed_kg,weights_g,shipped,shipped_kg\n"
 const broilers: [u8] = embed "../examples/broilers.csv"
 const settled: [u8] = embed "../examples/settled.csv"
 const readme: [u8] = embed "../README.md"
-const ten_weights = "53 55 60 60 60 60 60 60 65 67"
 
 fn with_records(rows: Str, scene: fn()) {
   scenarios.run(main, autostart: false, files: [("in.csv", header + rows)], scene)
@@ -18,12 +16,24 @@ fn flock(arguments: Str, input: [u8] = []) -> CommandResult {
   run_command("--birds 100 --weight 40 {arguments}", input)
 }
 
-fn refused(message: Str) -> CommandResult {
+// Runs the command on a new machine that has just these files.
+pub fn run_flock(arguments: Str, input: [u8] = [], files: [(Str, [u8])] = []) -> CommandResult {
+  var outcome = CommandResult {}
+  scenarios.run(main, autostart: false, files: files, () => {
+    outcome = run_command(arguments, input)
+  })
+
+  outcome
+}
+
+pub fn printed(stdout: Str) -> CommandResult { CommandResult { stdout } }
+
+pub fn refused(message: Str) -> CommandResult {
   CommandResult { exit_code: 1, stderr: "flock: {message}\n" }
 }
 
 // The key that's printed under the table.
-fn key(min_sample: Int) -> Text {
+pub fn key(min_sample: Int) -> Text {
   """
     Feed, gain and FCR (feed conversion) are running figures, and gain includes the lost birds'.
     ~ is estimated between samples. n/a is unavailable: uniformity needs {min_sample} birds weighed that day,
@@ -32,7 +42,7 @@ fn key(min_sample: Int) -> Text {
 }
 
 // The same, for a flock that has shipped birds.
-fn key_with_loads(min_sample: Int) -> Text {
+pub fn key_with_loads(min_sample: Int) -> Text {
   """
     {key(min_sample)}
     Shipped birds count at their own weight. A load of {min_sample} birds also gives a weight, but no uniformity,
@@ -67,168 +77,9 @@ test "standard input can stand in for the file" with scenarios {
   with_records(rows, () => { expect flock("-", input: header + rows) == flock("in.csv") })
 }
 
-test "records that can't be read are refused" with scenarios {
-  with_records("2027-03-01,0,0,1,40,41\n", () => {
-    expect flock("in.csv")
-      == refused("a row has a different number of cells than the header, on line 2")
-    expect flock("-", input: [0xff])
-      == refused("the records aren't UTF-8 text. Save them as CSV UTF-8")
-    expect flock("absent.csv")
-      == CommandResult { exit_code: 2, stderr: "flock: \"absent.csv\": no such file or folder\n" }
-  })
-}
-
-test "four ditto marks can't drop a day's deaths, or turn its culls into a load" with scenarios {
-  records = """
-    house,date,deaths,culls,feed_kg,ration,litter,weights_g,shipped,shipped_kg,notes
-    A,2027-03-01,3,0,6.5,starter,dry,,,,fine
-    A,2027-03-02,2,1,8.4,",damp,,,,hot
-    ",2027-03-03,40,12,10.3,",wet,,,,"
-
-    """
-  with_records("", () => {
-    outcome = run_command("- --birds 500 --weight 42", records)
-    expect outcome.exit_code == 1 and outcome.stdout == ""
-    expect outcome.stderr.starts_with("flock: line 3: ")
-  })
-}
-
-const notes_header = "date,deaths,culls,feed_kg,weights_g,notes\n"
-
-test "ditto marks with a lone CR between them can't drop a day" with scenarios {
-  records = notes_header + "2027-03-01,3,0,6.5,,\"\r2027-03-02,50,0,8.4,,\"\n"
-  with_records("", () => {
-    outcome = run_command("- --birds 500 --weight 42", records)
-    expect outcome.exit_code == 1 and outcome.stdout == ""
-    expect outcome.stderr.starts_with("flock: line 2: ")
-  })
-}
-
-test "a note may span lines with two commas, or have more on one line" with scenarios {
-  records = notes_header + """
-    2027-03-01,3,0,6.5,,"hot, humid, fans on
-    all day"
-    2027-03-02,50,0,8.4,68 72,"pens 1, 2, 3, 4"
-
-    """
-  with_records("", () => {
-    expect run_command("- --birds 500 --weight 42 --min-sample 2", records).stdout.ends_with("""
-      Birds            447 alive of 500, with 53 dead and 0 culled
-      Bird-days        997 through 2027-03-02
-      Feed conversion  1.067 through 2027-03-02, adjusted for losses
-      Uniformity       100.00% within 10% of the average on 2027-03-02
-
-      """)
-  })
-}
-
-test "an impossible record is rejected with its date, and no ledger is printed" with scenarios {
-  with_records("2027-03-01,90,0,1,\n2027-03-02,6,5,1,\n", () => {
-    expect flock("in.csv")
-      == refused("2027-03-02: 6 dead and 5 culled is more than the 10 alive that day")
-    expect flock("-", input: header + "2027-03-01,0,0,1,\n2027-03-03,0,0,1,\n") == refused(
-      "2027-03-03: this record follows 2027-03-01, but there must be one for each day, in order"
-    )
-  })
-}
-
-test "one mistyped weight has its record rejected" with scenarios {
-  (typed, heaviest, lightest) = each(
-    ("15500", "15500", "1450"),
-    ("1 550", "1520", "1"),
-    ("1.550", "1520", "1.55"),
-    ("15", "1520", "15"),
-  )
-
-  row = "2027-04-01,0,0,160,1450 1480 1500 1500 1520 1500 1490 1510 1500"
-  with_records("{row} 1550\n", () => {
-    options = "--birds 1000 --weight 1405"
-    expect run_command("in.csv {options}").stdout.contains("Feed conversion  1.684 ")
-
-    // It comes before a later record's fault.
-    later = each("", "2027-04-02,1001,0,160,\n")
-    expect run_command("- {options}", "{header}{row} {typed}\n{later}") == refused(
-      "2027-04-01: the heaviest weight, {heaviest} g, is more than 8 times the lightest, {lightest} g"
-    )
-  })
-}
-
-test "weights a milligram over 8 times apart are rejected, even in a thin sample" with scenarios {
-  with_records("2027-04-01,0,0,16,\n2027-04-02,1,0,16,1600.001 200\n", () => {
-    expect run_command("in.csv --birds 100 --weight 1100") == refused(
-      "2027-04-02: the heaviest weight, 1600.001 g, is more than 8 times the lightest, 200 g"
-    )
-  })
-}
-
-test "too many losses are reported before weights that are too far apart" with scenarios {
-  with_records("2027-03-01,70,41,1,5 50 50\n", () => {
-    expect run_command("in.csv --birds 100 --weight 42 --min-sample 2")
-      == refused("2027-03-01: 70 dead and 41 culled is more than the 100 alive that day")
-  })
-}
-
-test "a runt may weigh exactly an eighth of the heaviest bird" with scenarios {
-  with_records("2027-04-01,1,0,16,200 1500 1500 1600\n", () => {
-    expect run_command("in.csv --birds 100 --weight 1100 --min-sample 4") == CommandResult {
-      stdout: """
-        Date        Deaths  Culls  Alive  Bird-days  Weighed  Uniformity  Weight g  Feed kg  Gain kg    FCR
-        2027-04-01       1      0     99        100        4       0.00%    1200.0   16.000   10.000  1.600
-
-        {key(min_sample: 4)}
-
-        Birds            99 alive of 100, with 1 dead and 0 culled
-        Bird-days        100 through 2027-04-01
-        Feed conversion  1.600 through 2027-04-01, adjusted for losses
-        Uniformity       0.00% within 10% of the average on 2027-04-01
-
-        """,
-    }
-  })
-}
-
-test "weights from an empty house are rejected" with scenarios {
-  with_records("2027-03-01,0,0,1,50 50\n2027-03-02,0,100,1,\n2027-03-03,0,0,0,900 900\n", () => {
-    expect run_command("in.csv --birds 100 --weight 42 --min-sample 2")
-      == refused("2027-03-03: this record has weights, but no birds were left to weigh")
-  })
-}
-
-test "even a thin sample is rejected, days after the last birds were lost" with scenarios {
-  with_records("2027-03-01,60,40,1,\n2027-03-02,0,0,0,\n2027-03-03,0,0,0,900\n", () => {
-    expect run_command("in.csv --birds 100 --weight 42")
-      == refused("2027-03-03: this record has weights, but no birds were left to weigh")
-  })
-}
-
-test "birds may be weighed on their last day, and feed still counts after it" with scenarios {
-  with_records("2027-03-01,0,0,1,50 50\n2027-03-02,0,100,1,58 62\n2027-03-03,0,0,0.5,\n", () => {
-    expect run_command("in.csv --birds 100 --weight 42 --min-sample 2") == CommandResult {
-      stdout: """
-        Date        Deaths  Culls  Alive  Bird-days  Weighed  Uniformity  Weight g  Feed kg  Gain kg    FCR
-        2027-03-01       0      0    100        100        2     100.00%      50.0    1.000    0.800  1.250
-        2027-03-02       0    100      0        200        2     100.00%      60.0    2.000    1.800  1.111
-        2027-03-03       0      0      0        200        0         n/a       n/a    2.500      n/a    n/a
-
-        {key(min_sample: 2)}
-
-        Birds            0 alive of 100, with 0 dead and 100 culled
-        Bird-days        200 through 2027-03-03
-        Feed conversion  1.111 through 2027-03-02, adjusted for losses
-        Uniformity       100.00% within 10% of the average on 2027-03-02
-
-        """,
-    }
-  })
-}
-
-test "a cell that can't be read is reported before an earlier impossible record" with scenarios {
-  first = each("2027-03-01,101,0,1,", "2027-03-01,0,0,1,5 50")
-  with_records("{first}\n2027-03-02,0,x,1,\n2027-03-03,y,0,1,\n", () => {
-    expect flock("in.csv") == refused(
-      `2027-03-02 (line 3): culls should be a whole number of birds, 0 or more, but has "x"`
-    )
-  })
+test "a file that isn't there is named" with scenarios {
+  expect run_flock("absent.csv --birds 100 --weight 40")
+    == CommandResult { exit_code: 2, stderr: "flock: \"absent.csv\": no such file or folder\n" }
 }
 
 test "the grower chooses the band and the smallest sample" with scenarios {
@@ -263,9 +114,9 @@ fn indented(lines: [Str]) -> Text {
 
 test "the README's example prints what it says" with scenarios {
   with_records("", () => {
-    printed = run_command("- --birds 500 --weight 42", broilers)
-    expect printed.exit_code == 0 and printed.stdout.lines().size == 18
-    expect readme.contains(indented(printed.stdout.lines()))
+    outcome = run_command("- --birds 500 --weight 42", broilers)
+    expect outcome.exit_code == 0 and outcome.stdout.lines().size == 18
+    expect readme.contains(indented(outcome.stdout.lines()))
   })
 }
 
@@ -308,9 +159,9 @@ test "the summary says why a figure is unavailable" with scenarios {
 test "there's no FCR when the lost birds gained just what the others lost" with scenarios {
   // 100 birds gain two thirds of a gram each, and 200 lose one third.
   with_records("2027-03-01,100,0,3,42 43 43\n2027-03-02,0,0,3,41 42 42\n", () => {
-    printed = run_command("in.csv --birds 300 --weight 42 --min-sample 3").stdout
-    expect printed.lines()[2].words().last() == "n/a"
-    expect printed.contains("Feed conversion  unavailable: no weight was gained through 2027-03-02")
+    outcome = run_command("in.csv --birds 300 --weight 42 --min-sample 3").stdout
+    expect outcome.lines()[2].words().last() == "n/a"
+    expect outcome.contains("Feed conversion  unavailable: no weight was gained through 2027-03-02")
   })
 }
 
@@ -319,8 +170,8 @@ test "there's no FCR on the day that chicks get back to their starting weight" w
   most = "42 ".repeat(15)
   rows = "2027-03-01,0,0,200,{most}41\n2027-03-02,0,0,220,\n2027-03-03,0,0,240,{most}43\n"
   with_records(rows, () => {
-    printed = run_command("in.csv --birds 20000 --weight 42").stdout
-    expect printed.lines()[2].words().last() == "n/a"
+    outcome = run_command("in.csv --birds 20000 --weight 42").stdout
+    expect outcome.lines()[2].words().last() == "n/a"
   })
 }
 
@@ -328,8 +179,8 @@ test "there's no FCR when only the rounding of the loads' averages makes a gain"
   // 6000 birds gain two thirds of a milligram each, and 12000 lose one third.
   rows: List<Text> = ["2027-03-01,3000,0,3,,3000,126.002", "2027-03-02,0,0,3,,12000,503.996"]
   with_records("", () => {
-    printed = ship("--birds 18000 --weight 42", rows).stdout
-    expect printed.contains("Feed conversion  unavailable: no weight was gained through 2027-03-02")
+    outcome = ship("--birds 18000 --weight 42", rows).stdout
+    expect outcome.contains("Feed conversion  unavailable: no weight was gained through 2027-03-02")
   })
 }
 
@@ -342,16 +193,6 @@ test "a flock may have no records yet" with scenarios {
 // Runs the command on rows that end with a load's two cells.
 fn ship(options: Str, rows: [Text]) -> CommandResult {
   run_command("- {options}", load_header + rows.join("\n") + "\n")
-}
-
-test "tonnes typed for kilograms are refused, even after an impossible record" with scenarios {
-  rows: List<Text> = ["2027-04-01,{each(0, 25_001)},0,3900,,,", "2027-04-02,0,0,4000,,7000,14.7"]
-  with_records("", () => {
-    expect ship("--birds 25000 --weight 1900", rows) == refused(
-      "2027-04-02 (line 3): shipped_kg should be from 10 g to 200 kg a bird, "
-        + "but has 14.7 kg for 7000 shipped"
-    )
-  })
 }
 
 test "the ledger says nothing of shipping if no bird was shipped" with scenarios {
@@ -375,28 +216,12 @@ test "the ledger says nothing of shipping if no bird was shipped" with scenarios
   })
 }
 
-test "a day can't lose and ship more birds than it had" with scenarios {
-  with_records("", () => {
-    expect ship("--birds 100 --weight 1900", [
-      "2027-04-01,0,0,16,,40,80", "2027-04-02,2,1,10,,58,121.8",
-    ]) == refused("2027-04-02: 2 dead, 1 culled and 58 shipped is more than the 60 alive that day")
-  })
-}
-
-test "weights are rejected once the last birds have been shipped" with scenarios {
-  with_records("", () => {
-    expect ship("--birds 100 --weight 1900", [
-      "2027-04-01,0,0,16,,100,200", "2027-04-02,0,0,0,2000,,",
-    ]) == refused("2027-04-02: this record has weights, but no birds were left to weigh")
-  })
-}
-
 test "a load's average is rounded to the milligram before it's printed" with scenarios {
   with_records("", () => {
     // These average 50.0495 g.
-    printed = ship("--birds 2000 --weight 40", ["2027-04-01,0,0,30,,2000,100.099"]).stdout
-    expect printed.lines()[1].words().get(8) == "50.1"
-    expect printed.contains("Shipped          100.099 kg, averaging 50.1 g after 1.0 days\n")
+    outcome = ship("--birds 2000 --weight 40", ["2027-04-01,0,0,30,,2000,100.099"]).stdout
+    expect outcome.lines()[1].words().get(8) == "50.1"
+    expect outcome.contains("Shipped          100.099 kg, averaging 50.1 g after 1.0 days\n")
   })
 }
 
@@ -712,8 +537,8 @@ fn recent_after_thinnings(earlier: [(Weighing, Bool)], grams: Int) -> Text {
   }
 
   rows.append(["2027-04-04,1,0,150,,,", "2027-04-05,1,0,150,2400 2400,,"])
-  printed = ship("--birds 1000 --weight 1900 --min-sample 2 --last 2", rows).stdout
-  printed.lines().first_where(line => line.starts_with("Recent FCR")) else panic("it was asked for")
+  outcome = ship("--birds 1000 --weight 1900 --min-sample 2 --last 2", rows).stdout
+  outcome.lines().first_where(line => line.starts_with("Recent FCR")) else panic("it was asked for")
 }
 
 test "which birds the earlier thinnings picked can't change a Recent FCR that has no warning"
@@ -811,13 +636,13 @@ test "asking for the last days changes nothing if there's no ledger" with scenar
 
 fn expect_as_modeled(drawn: model.Flock) {
   with_records("", () => {
-    printed = run_command("- {drawn.options()}", drawn.csv())
+    outcome = run_command("- {drawn.options()}", drawn.csv())
     match drawn.outcome() {
-      :empty => expect printed == CommandResult { stdout: "There are no daily records yet.\n" }
-      :rejected(message) => expect printed == refused(message)
+      :empty => expect outcome == CommandResult { stdout: "There are no daily records yet.\n" }
+      :rejected(message) => expect outcome == refused(message)
       :ledger(rows, summary) => {
-        expect printed.exit_code == 0 and printed.stderr == ""
-        [table, key, closing] = printed.stdout.split_text("\n\n").list() else panic("three parts")
+        expect outcome.exit_code == 0 and outcome.stderr == ""
+        [table, key, closing] = outcome.stdout.split_text("\n\n").list() else panic("three parts")
         expect table.lines()[1..].map(line => line.words().list().join(" ")) == rows
         expect key.contains("uniformity needs {drawn.min_sample()} birds")
         expect key.contains("A load of {drawn.min_sample()} birds") == drawn.has_shipped()
@@ -868,8 +693,8 @@ test "damaged records are read or refused, and never cause a panic" (position: u
   at = Int(position) % input.size
   if new_byte is some(byte) { input[at] = byte } else { input.truncate(at) }
   with_records("", () => {
-    printed = flock("-", input)
-    expect (printed.exit_code == 0 and printed.stderr == "")
-      or (printed.exit_code == 1 and printed.stdout == "")
+    outcome = flock("-", input)
+    expect (outcome.exit_code == 0 and outcome.stderr == "")
+      or (outcome.exit_code == 1 and outcome.stdout == "")
   })
 }

@@ -1,8 +1,5 @@
 import random
-import ./fixtures { day }
-
-const header = "date,deaths,culls,feed_kg,weights_g\n"
-const load_header = "date,deaths,culls,feed_kg,weights_g,shipped,shipped_kg\n"
+import ./fixtures { day, header, load_header }
 
 // Returns the message with which the text is refused.
 fn refusal(text: Str) -> Text? {
