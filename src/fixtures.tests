@@ -6,7 +6,16 @@ import ./units { Amount, Birds, Weight }
 
 pub const header = "date,deaths,culls,feed_kg,weights_g\n"
 pub const load_header = "date,deaths,culls,feed_kg,weights_g,shipped,shipped_kg\n"
+
 pub const ten_weights = "53 55 60 60 60 60 60 60 65 67"
+
+// The README's flock of 25,000 birds of 42 g, from placement to settlement.
+pub const settled: Str = embed "../examples/settled.csv"
+
+// For 219 birds. The last load is over a tenth of those that are left after that day's deaths.
+pub const loads_near_a_tenth = csv_with_loads([
+  "2027-04-01,0,0,32,,19,22.8", "2027-04-02,0,0,30,,20,42", "2027-04-03,20,0,28,,17,20.4",
+])
 
 // A file that has these rows below its header.
 pub fn csv(rows: [Text]) -> Text { header + rows.map(row => "{row}\n").join("") }

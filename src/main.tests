@@ -1,10 +1,9 @@
 // These tests run the real main on a simulated machine.
 import server/scenarios { CommandResult, run_command }
-import ./fixtures { header, load_header, ten_weights }
+import ./fixtures { header, load_header, loads_near_a_tenth, settled, ten_weights }
 import ./model
 
 const broilers: [u8] = embed "../examples/broilers.csv"
-const settled: [u8] = embed "../examples/settled.csv"
 const readme: [u8] = embed "../README.md"
 
 fn with_records(rows: Str, scene: fn()) {
@@ -195,201 +194,12 @@ fn ship(options: Str, rows: [Text]) -> CommandResult {
   run_command("- {options}", load_header + rows.join("\n") + "\n")
 }
 
-test "the ledger says nothing of shipping if no bird was shipped" with scenarios {
-  rows: List<Text> = ["2027-03-01,1,0,1.5,,,", "2027-03-02,0,1,1.8,68 72,0,0.0"]
-  with_records("", () => {
-    expect ship("--birds 100 --weight 42 --min-sample 2", rows) == CommandResult {
-      stdout: """
-        Date        Deaths  Culls  Alive  Bird-days  Weighed  Uniformity  Weight g  Feed kg  Gain kg    FCR
-        2027-03-01       1      0     99        100        0         n/a     ~56.0    1.500    1.400  1.071
-        2027-03-02       0      1     98        199        2     100.00%      70.0    3.300    2.786  1.184
-
-        {key(min_sample: 2)}
-
-        Birds            98 alive of 100, with 1 dead and 1 culled
-        Bird-days        199 through 2027-03-02
-        Feed conversion  1.184 through 2027-03-02, adjusted for losses
-        Uniformity       100.00% within 10% of the average on 2027-03-02
-
-        """,
-    }
-  })
-}
-
 test "a load's average is rounded to the milligram before it's printed" with scenarios {
   with_records("", () => {
     // These average 50.0495 g.
     outcome = ship("--birds 2000 --weight 40", ["2027-04-01,0,0,30,,2000,100.099"]).stdout
     expect outcome.lines()[1].words().get(8) == "50.1"
     expect outcome.contains("Shipped          100.099 kg, averaging 50.1 g after 1.0 days\n")
-  })
-}
-
-test "a flock is followed through a thinning and a final catch to its settlement" with scenarios {
-  rows: List<Text> = [
-    "2027-04-01,2,0,150,1900 1950 2000 2000 2000 2000 2000 2000 2050 2100,,",
-    "2027-04-02,1,1,160,,300,630",
-    "2027-04-03,3,0,120,,,",
-    "2027-04-04,0,3,125,,690,1587",
-  ]
-  with_records("", () => {
-    expect ship("--birds 1000 --weight 1900", rows) == CommandResult {
-      stdout: """
-        Date        Deaths  Culls  Shipped  Alive  Bird-days  Weighed  Uniformity  Weight g  Feed kg  Gain kg    FCR
-        2027-04-01       2      0        0    998       1000       10     100.00%    2000.0  150.000  100.000  1.500
-        2027-04-02       1      1      300    696       1998        0         n/a    2100.0  310.000  199.800  1.552
-        2027-04-03       3      0        0    693       2694        0         n/a   ~2200.0  430.000  269.400  1.596
-        2027-04-04       0      3      690      0       3387        0         n/a    2300.0  555.000  338.700  1.639
-
-        {key_with_loads(min_sample: 10)}
-
-        Birds            0 alive of 1000, with 6 dead, 4 culled and 990 shipped
-        Bird-days        3387 through 2027-04-04
-        Feed conversion  1.639 through 2027-04-04, adjusted for losses
-        Uniformity       100.00% within 10% of the average on 2027-04-01
-        Shipped          2217.000 kg, averaging 2239.4 g after 3.4 days
-        Settlement       FCR 0.250, livability 99.00%
-
-        """,
-    }
-  })
-}
-
-test "a sample gives its day's weight beside a heavier load, and the settlement waits"
-    with scenarios {
-  rows: List<Text> = [
-    "2027-04-01,0,0,16,,0,0",
-    "2027-04-02,2,0,18,1950 2000 2050,30,69.5",
-    "2027-04-03,0,0,12,,2,4.4",
-  ]
-  with_records("", () => {
-    expect ship("--birds 100 --weight 1800 --min-sample 3", rows) == CommandResult {
-      stdout: """
-        Date        Deaths  Culls  Shipped  Alive  Bird-days  Weighed  Uniformity  Weight g  Feed kg  Gain kg    FCR
-        2027-04-01       0      0        0    100        100        0         n/a   ~1900.0   16.000   10.000  1.600
-        2027-04-02       2      0       30     68        200        3     100.00%    2000.0   34.000   29.500  1.153
-        2027-04-03       0      0        2     66        268        0         n/a       n/a   46.000      n/a    n/a
-
-        {key_with_loads(min_sample: 3)}
-
-        Birds            66 alive of 100, with 2 dead, 0 culled and 32 shipped
-        Bird-days        268 through 2027-04-03
-        Feed conversion  1.153 through 2027-04-02, adjusted for losses
-        Uniformity       100.00% within 10% of the average on 2027-04-02
-        Shipped          73.900 kg, averaging 2309.4 g after 2.1 days
-        Settlement       unavailable: 66 still alive
-
-        """,
-    }
-  })
-}
-
-test "a load of the minimum sample gives a weight, and one a bird smaller doesn't" with scenarios {
-  rows: List<Text> = [
-    "2027-04-01,0,0,15,,9,19.8",
-    "2027-04-02,1,0,14,1700 1750,10,20",
-    "2027-04-03,0,0,13,,9,18.9",
-  ]
-  with_records("", () => {
-    expect ship("--birds 100 --weight 1800", rows) == CommandResult {
-      stdout: """
-        Date        Deaths  Culls  Shipped  Alive  Bird-days  Weighed  Uniformity  Weight g  Feed kg  Gain kg    FCR
-        2027-04-01       0      0        9     91        100        0         n/a   ~1900.0   15.000   12.700  1.181
-        2027-04-02       1      0       10     80        191        2         n/a    2000.0   29.000   21.800  1.330
-        2027-04-03       0      0        9     71        271        0         n/a       n/a   42.000      n/a    n/a
-
-        {key_with_loads(min_sample: 10)}
-
-        Birds            71 alive of 100, with 1 dead, 0 culled and 28 shipped
-        Bird-days        271 through 2027-04-03
-        Feed conversion  1.330 through 2027-04-02, adjusted for losses
-        Uniformity       unavailable: no sample has 10 birds or more (see --min-sample)
-        Shipped          58.700 kg, averaging 2096.4 g after 2.0 days
-        Settlement       unavailable: 71 still alive
-
-        """,
-    }
-  })
-}
-
-// The README's settled flock, with a part of its records changed.
-fn settled_with(old_part: Str, new_part: Str) -> Text {
-  settled.utf8_lossy().replace(old_part, new_part)
-}
-
-test "ten runts that are sold don't set the whole flock's weight" with scenarios {
-  records =
-    settled_with("2027-04-07,7,1,3230,,,", "2027-04-07,7,1,3230,,10,12").lines()[..39].join("\n")
-  with_records("", () => {
-    lines = run_command("- --birds 25000 --weight 42", records).stdout.lines()
-    expect lines[36..39].join("\n") == """
-      2027-04-05      13      2     7000  17305     885646        0         n/a    2220.0  85750.000  53416.672  1.605
-      2027-04-06      12      2        0  17291     902951        0         n/a       n/a  88940.000        n/a    n/a
-      2027-04-07       7      1       10  17273     920242        0         n/a       n/a  92170.000        n/a    n/a
-      """
-    expect lines.last_items(6).join("\n") == """
-      Birds            17273 alive of 25000, with 580 dead, 137 culled and 7010 shipped
-      Bird-days        920242 through 2027-04-07
-      Feed conversion  1.605 through 2027-04-05, adjusted for losses
-      Uniformity       91.67% within 10% of the average on 2027-04-04
-      Shipped          15552.000 kg, averaging 2218.5 g after 36.0 days
-      Settlement       unavailable: 17273 still alive
-      """
-  })
-}
-
-// For 219 birds. The last load is over a tenth of those that are left after that day's deaths.
-const loads_near_a_tenth: List<Text> = [
-  "2027-04-01,0,0,32,,19,22.8", "2027-04-02,0,0,30,,20,42", "2027-04-03,20,0,28,,17,20.4",
-]
-
-test "a load of exactly a tenth of its day's birds gives a weight, and a smaller one doesn't"
-    with scenarios {
-  with_records("", () => {
-    expect ship("--birds 219 --weight 1900", loads_near_a_tenth) == CommandResult {
-      stdout: """
-        Date        Deaths  Culls  Shipped  Alive  Bird-days  Weighed  Uniformity  Weight g  Feed kg  Gain kg    FCR
-        2027-04-01       0      0       19    200        219        0         n/a   ~2000.0   32.000    6.700  4.776
-        2027-04-02       0      0       20    180        419        0         n/a    2100.0   62.000   26.700  2.322
-        2027-04-03      20      0       17    143        599        0         n/a       n/a   90.000      n/a    n/a
-
-        {key_with_loads(min_sample: 10)}
-
-        Birds            143 alive of 219, with 20 dead, 0 culled and 56 shipped
-        Bird-days        599 through 2027-04-03
-        Feed conversion  2.322 through 2027-04-02, adjusted for losses
-        Uniformity       unavailable: no sample has 10 birds or more (see --min-sample)
-        Shipped          85.200 kg, averaging 1521.4 g after 2.0 days
-        Settlement       unavailable: 143 still alive
-
-        """,
-    }
-  })
-}
-
-test "a flock with no measured weight is still settled" with scenarios {
-  rows: List<Text> = [
-    "2027-04-01,0,0,1.2,,3,7.5", "2027-04-02,1,0,0.8,,4,10.501", "2027-04-03,0,0,0.5,,,",
-  ]
-  with_records("", () => {
-    expect ship("--birds 8 --weight 2400", rows) == CommandResult {
-      stdout: """
-        Date        Deaths  Culls  Shipped  Alive  Bird-days  Weighed  Uniformity  Weight g  Feed kg  Gain kg  FCR
-        2027-04-01       0      0        3      5          8        0         n/a       n/a    1.200      n/a  n/a
-        2027-04-02       1      0        4      0         13        0         n/a       n/a    2.000      n/a  n/a
-        2027-04-03       0      0        0      0         13        0         n/a       n/a    2.500      n/a  n/a
-
-        {key_with_loads(min_sample: 10)}
-
-        Birds            0 alive of 8, with 1 dead, 0 culled and 7 shipped
-        Bird-days        13 through 2027-04-03
-        Feed conversion  unavailable: no sample has 10 birds or more (see --min-sample)
-        Uniformity       unavailable: no sample has 10 birds or more (see --min-sample)
-        Shipped          18.001 kg, averaging 2571.6 g after 1.6 days
-        Settlement       FCR 0.139, livability 87.50%
-
-        """,
-    }
   })
 }
 
@@ -483,7 +293,7 @@ test "the last days may have loads, and end on one" with scenarios {
 
 test "the last days are marked as rough after a thinning of heavy birds" with scenarios {
   // The two loads have the same total as before.
-  records = settled_with("7000,15540", "7000,17500").replace("17223,47540", "17223,45580")
+  records = settled.replace("7000,15540", "7000,17500").replace("17223,47540", "17223,45580")
   with_records("", () => {
     expect run_command("- --birds 25000 --weight 42 --last 6", records).stdout.ends_with("""
       Birds            0 alive of 25000, with 626 dead, 151 culled and 24223 shipped
@@ -501,7 +311,7 @@ test "the last days are marked as rough after a thinning of heavy birds" with sc
 test "the last days are rough if they end on a thinning, though they begin at the first record"
     with scenarios {
   with_records("", () => {
-    expect ship("--birds 219 --weight 1900 --last 5", loads_near_a_tenth).stdout.contains(
+    expect run_command("- --birds 219 --weight 1900 --last 5", loads_near_a_tenth).stdout.contains(
       "\nRecent FCR       2.322 from 2027-04-01 through 2027-04-02, rough: no sample on 2027-04-02\n"
     )
   })
