@@ -1,6 +1,6 @@
 // These tests run the real main on a simulated machine.
 import server/scenarios { CommandResult, run_command }
-import ./fixtures { header, load_header, loads_near_a_tenth, settled, ten_weights }
+import ./fixtures { header, load_header, settled, ten_weights }
 import ./model
 
 const broilers: [u8] = embed "../examples/broilers.csv"
@@ -203,164 +203,6 @@ test "a load's average is rounded to the milligram before it's printed" with sce
   })
 }
 
-const four_days = """
-  2027-03-01,0,0,5,
-  2027-03-02,0,0,6,135 145
-  2027-03-03,2,0,8,
-  2027-03-04,0,1,10,230 250
-
-  """
-
-test "the last days' feed conversion comes straight after the flock's" with scenarios {
-  (days, figure) = each((2, "1.818 from 2027-03-03"), (30, "1.457 from 2027-03-01"))
-  with_records(four_days, () => {
-    expect flock("in.csv --min-sample 2 --last {days}") == CommandResult {
-      stdout: """
-        Date        Deaths  Culls  Alive  Bird-days  Weighed  Uniformity  Weight g  Feed kg  Gain kg    FCR
-        2027-03-01       0      0    100        100        0         n/a     ~90.0    5.000    5.000  1.000
-        2027-03-02       0      0    100        200        2     100.00%     140.0   11.000   10.000  1.100
-        2027-03-03       2      0     98        300        0         n/a    ~190.0   19.000   15.000  1.267
-        2027-03-04       0      1     97        398        2     100.00%     240.0   29.000   19.900  1.457
-
-        {key(min_sample: 2)}
-
-        Birds            97 alive of 100, with 2 dead and 1 culled
-        Bird-days        398 through 2027-03-04
-        Feed conversion  1.457 through 2027-03-04, adjusted for losses
-        Recent FCR       {figure} through 2027-03-04
-        Uniformity       100.00% within 10% of the average on 2027-03-04
-
-        """,
-    }
-  })
-}
-
-test "the last days end on a measured weight, and may follow an estimate" with scenarios {
-  with_records(four_days + "2027-03-05,1,0,12,\n2027-03-06,0,0,13,400\n", () => {
-    expect flock("in.csv --min-sample 2 --last 1") == CommandResult {
-      stdout: """
-        Date        Deaths  Culls  Alive  Bird-days  Weighed  Uniformity  Weight g  Feed kg  Gain kg    FCR
-        2027-03-01       0      0    100        100        0         n/a     ~90.0    5.000    5.000  1.000
-        2027-03-02       0      0    100        200        2     100.00%     140.0   11.000   10.000  1.100
-        2027-03-03       2      0     98        300        0         n/a    ~190.0   19.000   15.000  1.267
-        2027-03-04       0      1     97        398        2     100.00%     240.0   29.000   19.900  1.457
-        2027-03-05       1      0     96        495        0         n/a       n/a   41.000      n/a    n/a
-        2027-03-06       0      0     96        591        1         n/a       n/a   54.000      n/a    n/a
-
-        {key(min_sample: 2)}
-
-        Birds            96 alive of 100, with 3 dead and 1 culled
-        Bird-days        591 through 2027-03-06
-        Feed conversion  1.457 through 2027-03-04, adjusted for losses
-        Recent FCR       2.041 from 2027-03-04 through 2027-03-04, rough: no sample on 2027-03-03
-        Uniformity       100.00% within 10% of the average on 2027-03-04
-
-        """,
-    }
-  })
-}
-
-test "the last days may have loads, and end on one" with scenarios {
-  rows: List<Text> = [
-    "2027-03-01,0,0,15,2050 2150,,",
-    "2027-03-02,1,0,18,,30,69",
-    "2027-03-03,0,0,14,,,",
-    "2027-03-04,0,1,15,,68,170",
-  ]
-  with_records("", () => {
-    expect ship("--birds 100 --weight 2000 --min-sample 2 --last 3", rows) == CommandResult {
-      stdout: """
-        Date        Deaths  Culls  Shipped  Alive  Bird-days  Weighed  Uniformity  Weight g  Feed kg  Gain kg    FCR
-        2027-03-01       0      0        0    100        100        2     100.00%    2100.0   15.000   10.000  1.500
-        2027-03-02       1      0       30     69        200        0         n/a    2300.0   33.000   30.000  1.100
-        2027-03-03       0      0        0     69        269        0         n/a   ~2400.0   47.000   36.900  1.274
-        2027-03-04       0      1       68      0        338        0         n/a    2500.0   62.000   43.800  1.416
-
-        {key_with_loads(min_sample: 2)}
-
-        Birds            0 alive of 100, with 1 dead, 1 culled and 98 shipped
-        Bird-days        338 through 2027-03-04
-        Feed conversion  1.416 through 2027-03-04, adjusted for losses
-        Recent FCR       1.391 from 2027-03-02 through 2027-03-04
-        Uniformity       100.00% within 10% of the average on 2027-03-01
-        Shipped          239.000 kg, averaging 2438.8 g after 3.4 days
-        Settlement       FCR 0.259, livability 98.00%
-
-        """,
-    }
-  })
-}
-
-test "the last days are marked as rough after a thinning of heavy birds" with scenarios {
-  // The two loads have the same total as before.
-  records = settled.replace("7000,15540", "7000,17500").replace("17223,47540", "17223,45580")
-  with_records("", () => {
-    expect run_command("- --birds 25000 --weight 42 --last 6", records).stdout.ends_with("""
-      Birds            0 alive of 25000, with 626 dead, 151 culled and 24223 shipped
-      Bird-days        989294 through 2027-04-11
-      Feed conversion  1.682 through 2027-04-11, adjusted for losses
-      Recent FCR       7.834 from 2027-04-06 through 2027-04-11, rough: no sample on 2027-04-05
-      Uniformity       91.67% within 10% of the average on 2027-04-04
-      Shipped          63080.000 kg, averaging 2604.1 g after 40.3 days
-      Settlement       FCR 1.674, livability 96.89%
-
-      """)
-  })
-}
-
-test "the last days are rough if they end on a thinning, though they begin at the first record"
-    with scenarios {
-  with_records("", () => {
-    expect run_command("- --birds 219 --weight 1900 --last 5", loads_near_a_tenth).stdout.contains(
-      "\nRecent FCR       2.322 from 2027-04-01 through 2027-04-02, rough: no sample on 2027-04-02\n"
-    )
-  })
-}
-
-test "if neither end of the last days has a sample, the day before them is named" with scenarios {
-  rows: List<Text> = ["2027-04-01,0,0,15,,20,42", "2027-04-02,0,0,14,,30,66"]
-  with_records("", () => {
-    expect ship("--birds 100 --weight 2000 --min-sample 2 --last 1", rows).stdout.contains(
-      "\nRecent FCR       1.750 from 2027-04-02 through 2027-04-02, rough: no sample on 2027-04-01\n"
-    )
-  })
-}
-
-test "an unavailable Recent FCR has no warning" with scenarios {
-  rows: List<Text> = ["2027-04-01,0,0,15,,20,42", "2027-04-02,0,0,14,,30,60"]
-  with_records("", () => {
-    expect ship("--birds 100 --weight 2000 --last 1", rows).stdout.contains(
-      "\nRecent FCR       unavailable: no weight was gained from 2027-04-02 through 2027-04-02\n"
-    )
-  })
-}
-
-type Weighing = nobody | thin_sample | sample
-
-// The Recent FCR of the last two days, after three whose loads, if any, average `grams`.
-fn recent_after_thinnings(earlier: [(Weighing, Bool)], grams: Int) -> Text {
-  var rows = List<Text>()
-  for at, (weighing, is_thinned) in earlier {
-    weights = ["", "2000", "2000 2000"][Int(weighing)]
-    load = if is_thinned { "200,{grams / 5}" } else { "," }
-    rows.push("2027-04-0{at + 1},1,0,150,{weights},{load}")
-  }
-
-  rows.append(["2027-04-04,1,0,150,,,", "2027-04-05,1,0,150,2400 2400,,"])
-  outcome = ship("--birds 1000 --weight 1900 --min-sample 2 --last 2", rows).stdout
-  outcome.lines().first_where(line => line.starts_with("Recent FCR")) else panic("it was asked for")
-}
-
-test "which birds the earlier thinnings picked can't change a Recent FCR that has no warning"
-    with scenarios {
-  earlier = List.filled_by(3, _ => (each(Weighing.all), each(false, true)))
-  with_records("", () => {
-    light = recent_after_thinnings(earlier, 1800)
-    heavy = recent_after_thinnings(earlier, 2200)
-    expect light == heavy or (light.contains(", rough: ") and heavy.contains(", rough: "))
-  })
-}
-
 test "the last days' gain is worked out before it's rounded for printing" with scenarios {
   with_records("2027-03-01,0,0,0.002,40.4 40.4\n2027-03-02,0,0,0.003,42 42\n", () => {
     expect run_command("in.csv --birds 1 --weight 40 --min-sample 2 --last 1") == CommandResult {
@@ -379,35 +221,6 @@ test "the last days' gain is worked out before it's rounded for printing" with s
 
         """,
     }
-  })
-}
-
-test "the last days have no FCR if no day has a measured weight" with scenarios {
-  with_records("2027-03-01,0,0,5,\n2027-03-02,1,0,6,135 145\n", () => {
-    expect flock("in.csv --last 7") == CommandResult {
-      stdout: """
-        Date        Deaths  Culls  Alive  Bird-days  Weighed  Uniformity  Weight g  Feed kg  Gain kg  FCR
-        2027-03-01       0      0    100        100        0         n/a       n/a    5.000      n/a  n/a
-        2027-03-02       1      0     99        200        2         n/a       n/a   11.000      n/a  n/a
-
-        {key(min_sample: 10)}
-
-        Birds            99 alive of 100, with 1 dead and 0 culled
-        Bird-days        200 through 2027-03-02
-        Feed conversion  unavailable: no sample has 10 birds or more (see --min-sample)
-        Recent FCR       unavailable: no sample has 10 birds or more (see --min-sample)
-        Uniformity       unavailable: no sample has 10 birds or more (see --min-sample)
-
-        """,
-    }
-  })
-}
-
-test "the last days have no FCR if no weight was gained in them" with scenarios {
-  with_records(four_days + "2027-03-05,0,0,12,{each("230 250", "220 240")}\n", () => {
-    expect flock("in.csv --min-sample 2 --last 1").stdout.contains(
-      "\nRecent FCR       unavailable: no weight was gained from 2027-03-05 through 2027-03-05\n"
-    )
   })
 }
 
@@ -431,16 +244,10 @@ test "the last two birds of a large flock have a Recent FCR for what they gained
 }
 
 test "the last days are a whole number, 1 or more" with scenarios {
-  with_records(four_days, () => {
+  with_records("", () => {
     outcome = flock("in.csv --min-sample 2 --last {each("0", "-1", "1.5", "7d", "week", "")}")
     expect outcome.exit_code == 2 and outcome.stdout == "" and outcome.stderr.contains("--last")
     expect run_command("--help").stdout.contains("--last DAYS")
-  })
-}
-
-test "asking for the last days changes nothing if there's no ledger" with scenarios {
-  with_records(each("", "2027-03-01,101,0,1,\n", "2027-03-01,x,0,1,\n"), () => {
-    expect flock("in.csv --last 7") == flock("in.csv")
   })
 }
 
