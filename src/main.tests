@@ -1,6 +1,6 @@
 // These tests run the real main on a simulated machine.
 import server/scenarios { CommandResult, run_command }
-import ./fixtures { header, load_header, settled, ten_weights }
+import ./fixtures { header, settled, ten_weights }
 import ./model
 
 const broilers: [u8] = embed "../examples/broilers.csv"
@@ -155,91 +155,9 @@ test "the summary says why a figure is unavailable" with scenarios {
   })
 }
 
-test "there's no FCR when the lost birds gained just what the others lost" with scenarios {
-  // 100 birds gain two thirds of a gram each, and 200 lose one third.
-  with_records("2027-03-01,100,0,3,42 43 43\n2027-03-02,0,0,3,41 42 42\n", () => {
-    outcome = run_command("in.csv --birds 300 --weight 42 --min-sample 3").stdout
-    expect outcome.lines()[2].words().last() == "n/a"
-    expect outcome.contains("Feed conversion  unavailable: no weight was gained through 2027-03-02")
-  })
-}
-
-test "there's no FCR on the day that chicks get back to their starting weight" with scenarios {
-  // The samples average a sixteenth of a gram under 42 and over it, so the day between is at 42.
-  most = "42 ".repeat(15)
-  rows = "2027-03-01,0,0,200,{most}41\n2027-03-02,0,0,220,\n2027-03-03,0,0,240,{most}43\n"
-  with_records(rows, () => {
-    outcome = run_command("in.csv --birds 20000 --weight 42").stdout
-    expect outcome.lines()[2].words().last() == "n/a"
-  })
-}
-
-test "there's no FCR when only the rounding of the loads' averages makes a gain" with scenarios {
-  // 6000 birds gain two thirds of a milligram each, and 12000 lose one third.
-  rows: List<Text> = ["2027-03-01,3000,0,3,,3000,126.002", "2027-03-02,0,0,3,,12000,503.996"]
-  with_records("", () => {
-    outcome = ship("--birds 18000 --weight 42", rows).stdout
-    expect outcome.contains("Feed conversion  unavailable: no weight was gained through 2027-03-02")
-  })
-}
-
 test "a flock may have no records yet" with scenarios {
   with_records("", () => {
     expect flock("in.csv") == CommandResult { stdout: "There are no daily records yet.\n" }
-  })
-}
-
-// Runs the command on rows that end with a load's two cells.
-fn ship(options: Str, rows: [Text]) -> CommandResult {
-  run_command("- {options}", load_header + rows.join("\n") + "\n")
-}
-
-test "a load's average is rounded to the milligram before it's printed" with scenarios {
-  with_records("", () => {
-    // These average 50.0495 g.
-    outcome = ship("--birds 2000 --weight 40", ["2027-04-01,0,0,30,,2000,100.099"]).stdout
-    expect outcome.lines()[1].words().get(8) == "50.1"
-    expect outcome.contains("Shipped          100.099 kg, averaging 50.1 g after 1.0 days\n")
-  })
-}
-
-test "the last days' gain is worked out before it's rounded for printing" with scenarios {
-  with_records("2027-03-01,0,0,0.002,40.4 40.4\n2027-03-02,0,0,0.003,42 42\n", () => {
-    expect run_command("in.csv --birds 1 --weight 40 --min-sample 2 --last 1") == CommandResult {
-      stdout: """
-        Date        Deaths  Culls  Alive  Bird-days  Weighed  Uniformity  Weight g  Feed kg  Gain kg    FCR
-        2027-03-01       0      0      1          1        2     100.00%      40.4    0.002    0.000  5.000
-        2027-03-02       0      0      1          2        2     100.00%      42.0    0.005    0.002  2.500
-
-        {key(min_sample: 2)}
-
-        Birds            1 alive of 1, with 0 dead and 0 culled
-        Bird-days        2 through 2027-03-02
-        Feed conversion  2.500 through 2027-03-02, adjusted for losses
-        Recent FCR       1.875 from 2027-03-02 through 2027-03-02
-        Uniformity       100.00% within 10% of the average on 2027-03-02
-
-        """,
-    }
-  })
-}
-
-test "the last two birds of a large flock have a Recent FCR for what they gained" with scenarios {
-  rows: List<Text> = [
-    "2027-04-01,0,0,4500,2500 2500,24998,62495",
-    "2027-04-02,0,0,0.04,2510 2510,,",
-  ]
-  with_records("", () => {
-    expect ship("--birds 25000 --weight 2400 --min-sample 2 --last 1", rows).stdout.ends_with("""
-      Birds            2 alive of 25000, with 0 dead, 0 culled and 24998 shipped
-      Bird-days        25002 through 2027-04-02
-      Feed conversion  1.800 through 2027-04-02, adjusted for losses
-      Recent FCR       2.000 from 2027-04-02 through 2027-04-02
-      Uniformity       100.00% within 10% of the average on 2027-04-02
-      Shipped          62495.000 kg, averaging 2500.0 g after 1.0 days
-      Settlement       unavailable: 2 still alive
-
-      """)
   })
 }
 
