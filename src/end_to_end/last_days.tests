@@ -14,6 +14,13 @@ const four_days = csv([
 
 // The period and its figure.
 
+test "the last days are a whole number, 1 or more" {
+  days = each("0", "-1", "1.5", "7d", "week", "")
+  outcome = run_flock("- --birds 100 --weight 40 --min-sample 2 --last {days}", four_days)
+  expect outcome.exit_code == 2 and outcome.stdout == "" and outcome.stderr.contains("--last")
+  expect run_flock("--help").stdout.contains("--last DAYS")
+}
+
 test "the last days' feed conversion comes straight after the flock's" {
   (days, figure) = each((2, "1.818 from 2027-03-03"), (30, "1.457 from 2027-03-01"))
   expect run_flock("- --birds 100 --weight 40 --min-sample 2 --last {days}", four_days)
