@@ -91,6 +91,24 @@ test "the last days may have loads, and end on one" {
     """)
 }
 
+test "the last days may have an FCR, though the flock is still under its starting weight" {
+  records = csv(["2027-03-01,0,0,0.4,35 37", "2027-03-02,0,0,0.6,39 41"])
+  expect run_flock("- --birds 100 --weight 42 --min-sample 2 --last 1", records) == printed("""
+    Date        Deaths  Culls  Alive  Bird-days  Weighed  Uniformity  Weight g  Feed kg  Gain kg  FCR
+    2027-03-01       0      0    100        100        2     100.00%      36.0    0.400   -0.600  n/a
+    2027-03-02       0      0    100        200        2     100.00%      40.0    1.000   -0.200  n/a
+
+    {key(min_sample: 2)}
+
+    Birds            100 alive of 100, with 0 dead and 0 culled
+    Bird-days        200 through 2027-03-02
+    Feed conversion  unavailable: no weight was gained through 2027-03-02
+    Recent FCR       1.500 from 2027-03-02 through 2027-03-02
+    Uniformity       100.00% within 10% of the average on 2027-03-02
+
+    """)
+}
+
 // When there's no figure.
 
 test "the last days have no FCR if no day has a measured weight" {
@@ -122,6 +140,11 @@ test "asking for the last days changes nothing if there's no ledger" {
   records = each(csv([]), csv(["2027-03-01,101,0,1,"]), csv(["2027-03-01,x,0,1,"]))
   expect run_flock("- --birds 100 --weight 40 --last 7", records)
     == run_flock("- --birds 100 --weight 40", records)
+}
+
+test "there are no last days before the first record" {
+  expect run_flock("- --birds 100 --weight 42 --min-sample 2 --last 7", csv([]))
+    == printed("There are no daily records yet.\n")
 }
 
 // When it's marked as rough.

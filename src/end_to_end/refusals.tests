@@ -40,6 +40,14 @@ test "ditto marks with a lone CR between them can't drop a day" {
   expect outcome.stderr.starts_with("flock: line 2: ")
 }
 
+test "a header that spans lines is refused with the line that it begins on" {
+  records = "\ndate,deaths,culls,feed_kg,weights_g,\"Water\nlitres\"\n2027-03-01,0,0,1,,90\n"
+  expect run_flock("- --birds 100 --weight 42", records) == refused(
+    "line 2: a quote runs on into the next line, "
+      + "so remove any ditto mark, or put the whole row on one line"
+  )
+}
+
 test "a note may span lines with two commas, or have more on one line" {
   records = """
     date,deaths,culls,feed_kg,weights_g,notes
@@ -166,6 +174,14 @@ test "a cell that can't be read is reported before an earlier impossible record"
   )
 }
 
+test "feed with too many decimals is refused with its line, even after an impossible record" {
+  records = csv(["2027-03-01,101,0,1,", "", "2027-03-02,0,0,1.0005,"])
+  expect run_flock("- --birds 100 --weight 42", records) == refused(
+    "2027-03-02 (line 4): feed_kg should be a number of kilograms, 0 or more, "
+      + `with up to 3 decimals, but has "1.0005"`
+  )
+}
+
 test "tonnes typed for kilograms are refused, even after an impossible record" {
   records =
     csv_with_loads(["2027-04-01,{each(0, 25_001)},0,3900,,,", "2027-04-02,0,0,4000,,7000,14.7"])
@@ -173,6 +189,13 @@ test "tonnes typed for kilograms are refused, even after an impossible record" {
     "2027-04-02 (line 3): shipped_kg should be from 10 g to 200 kg a bird, "
       + "but has 14.7 kg for 7000 shipped"
   )
+}
+
+test "a wrong date is reported before too many losses" {
+  expect run_flock("- --birds 100 --weight 42", csv(["2027-03-01,0,0,1,", "2027-03-03,101,0,1,"]))
+    == refused(
+      "2027-03-03: this record follows 2027-03-01, but there must be one for each day, in order"
+    )
 }
 
 test "too many losses are reported before weights that are too far apart" {

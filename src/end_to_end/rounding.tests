@@ -61,6 +61,32 @@ test "there's no FCR when only the rounding of the loads' averages makes a gain"
 
 // The same, in Recent FCR.
 
+test "1.5 mg a bird is a gain after an exact average, but not after one that was rounded" {
+  (day_before, figure) =
+    each(("50 50 50", "13.333"), ("50 50 50.001", "unavailable: no weight was gained"))
+
+  records = csv([
+    "2027-03-01,0,0,1,{day_before}",
+    "2027-03-02,50,0,0.001,50.001 50.001 50.001",
+    "2027-03-03,0,0,0.001,50.002 50.002 50.002",
+  ])
+  expect run_flock("- --birds 100 --weight 40 --min-sample 3 --last 2", records) == printed("""
+    Date        Deaths  Culls  Alive  Bird-days  Weighed  Uniformity  Weight g  Feed kg  Gain kg    FCR
+    2027-03-01       0      0    100        100        3     100.00%      50.0    1.000    1.000  1.000
+    2027-03-02      50      0     50        200        3     100.00%      50.0    1.001    1.000  1.001
+    2027-03-03       0      0     50        250        3     100.00%      50.0    1.002    1.000  1.002
+
+    {key(min_sample: 3)}
+
+    Birds            50 alive of 100, with 50 dead and 0 culled
+    Bird-days        250 through 2027-03-03
+    Feed conversion  1.002 through 2027-03-03, adjusted for losses
+    Recent FCR       {figure} from 2027-03-02 through 2027-03-03
+    Uniformity       100.00% within 10% of the average on 2027-03-03
+
+    """)
+}
+
 test "the last two birds of a large flock have a Recent FCR for what they gained" {
   records =
     csv_with_loads(["2027-04-01,0,0,4500,2500 2500,24998,62495", "2027-04-02,0,0,0.04,2510 2510,,"])
