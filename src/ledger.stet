@@ -6,7 +6,7 @@ import ./conversion { Totals, are_totals }
 import ./growth { are_estimates }
 import ./loads { is_average }
 import ./records { Record }
-import ./sample { Summary, is_summary }
+import ./sample { Sample, assess, average_is_among_weights, bound_average, is_sample_of }
 import ./units { Placed, SampleSize, Tolerance, Weight }
 
 // What the grower says about the flock, apart from the daily records.
@@ -20,7 +20,7 @@ pub data Setup {
 pub data Entry {
   record: Record,
   count: Count,
-  sample: Summary?,   // None if too few birds were weighed.
+  sample: Sample?,    // None if too few birds were weighed.
   measured: Weight?,  // None if too few were shipped as well.
   weight: Weight?,    // None after the last measured one.
   totals: Totals,
@@ -38,8 +38,8 @@ pub spec fn has_counts(entries: [Entry], setup: Setup, records: [Record]) -> Boo
 pub spec fn has_sample(entry: Entry, setup: Setup) -> Bool {
   weighed = entry.record.weights
   match entry.sample {
-    some(summary) =>
-      weighed.size >= setup.min_sample and is_summary(summary, weighed, setup.tolerance)
+    some(sample) =>
+      weighed.size >= setup.min_sample and is_sample_of(sample, weighed, setup.tolerance)
     none => weighed.size < setup.min_sample
   }
 }
@@ -47,7 +47,7 @@ pub spec fn has_sample(entry: Entry, setup: Setup) -> Bool {
 // A usable sample comes before a load, since thinning may pick the heavy birds.
 pub spec fn has_measured(entry: Entry, setup: Setup) -> Bool {
   match entry.sample {
-    some(summary) => entry.measured == summary.average
+    some(sample) => entry.measured == sample.average
     none => is_average(entry.measured, entry.record.load, setup.min_sample, entry.count.began)
   }
 }
@@ -78,9 +78,9 @@ spec fn never_grew(setup: Setup, records: [Record]) -> Bool {
 }
 
 spec fn is_near_every_bird(entry: Entry) -> Bool {
-  summary = entry.sample else return true
+  sample = entry.sample else return true
   every weight in entry.record.weights {
-    summary.average.units <= 8 * weight.units and weight.units <= 8 * summary.average.units
+    sample.average.units <= 8 * weight.units and weight.units <= 8 * sample.average.units
   }
 }
 
@@ -141,8 +141,7 @@ pub fn build(setup: Setup, records: [Record]) -> List<Entry> {
   }
 
   counts = census.count(setup.placed, records)
-  samples =
-    records.map(record => sample.summarize(record.weights, setup.min_sample, setup.tolerance))
+  samples = records.map(record => assess(record.weights, setup.min_sample, setup.tolerance))
   averages = List.filled_by(records.size, at => {
     samples[at]?.average else records[at].load.average(setup.min_sample, counts[at].began)
   })
@@ -159,8 +158,8 @@ pub fn build(setup: Setup, records: [Record]) -> List<Entry> {
   })
 
   prove every at in 0..records.size { is_near_every_bird(entries[at]) } by {
-    if samples[at] is some(summary) {
-      sample.average_is_among_weights(summary, records[at].weights, setup.tolerance)
+    if samples[at] is some(sample) {
+      average_is_among_weights(sample, records[at].weights, setup.tolerance)
     }
   }
 
@@ -174,8 +173,8 @@ pub fn build(setup: Setup, records: [Record]) -> List<Entry> {
   prove if never_grew(setup, records) { totals.all(day => day.ratio_thousandths is none) } by {
     spec start = setup.start_weight
     prove every at in 0..records.size { (averages[at] else start) <= start } by {
-      if samples[at] is some(summary) {
-        sample.bound_average(summary, records[at].weights, setup.tolerance, start)
+      if samples[at] is some(sample) {
+        bound_average(sample, records[at].weights, setup.tolerance, start)
       }
     }
 

@@ -7,7 +7,7 @@ import ./units { Grams, Kilograms }
 const setup = Setup { placed: 10, start_weight: 40, min_sample: 3, tolerance: 10 }
 
 // The entries without the records that they repeat.
-fn figures(records: [Record]) -> List<(Count, Summary?, Weight?, Totals)> {
+fn figures(records: [Record]) -> List<(Count, Sample?, Weight?, Totals)> {
   build(setup, records).map(entry => (entry.count, entry.sample, entry.weight, entry.totals))
 }
 
@@ -184,5 +184,5 @@ test "a load gives the day's weight only if it's large enough and there's no usa
 
 test "a load isn't one of a sample's weights, for uniformity or the rule of 8 times" {
   entries = build(setup, [day(1, weights: [50, 50, 50], shipped: 5, kg: each(0.05, 1000))])
-  expect entries[0].sample == Summary { average: 50, uniformity: 100 }
+  expect entries[0].sample == Sample { average: 50, uniformity: 100 }
 }

@@ -1,10 +1,10 @@
 // Lays the ledger out for a terminal.
 import unicode
 import ./census { max_days }
-import ./closing { Closing, MeasuredDay, SampledDay }
 import ./ledger { Entry, Setup, has_running_totals }
 import ./recent { Period }
 import ./shipping { Shipped }
+import ./summary { MeasuredDay, SampledDay, Summary, summarize }
 import ./units { Days, is_rounded }
 
 const unavailable = "n/a"
@@ -27,15 +27,15 @@ table Column | heading: Str | alignment: unicode.Align {
 pub fn render(setup: Setup, entries: [Entry], last_days: Days?) -> Text {
   proved require entries.size <= max_days and has_running_totals(entries)
 
-  flock = closing.summarize(setup.placed, entries) else return "There are no daily records yet.\n"
-  has_shipped = flock.shipped is not none
+  summary = summarize(setup.placed, entries) else return "There are no daily records yet.\n"
+  has_shipped = summary.shipped is not none
   var text = [
     daily_table(entries, has_shipped),
     key(setup, has_shipped),
-    summary_top(setup, flock),
+    summary_top(setup, summary),
   ].join("\n")
   if last_days is some(days) { text.add(recent_line(setup, entries, days)) }
-  text + summary_rest(setup, flock)
+  text + summary_rest(setup, summary)
 }
 
 // Asking for the last days only puts a Recent FCR line into the ledger.
@@ -44,8 +44,8 @@ pub proof fn last_days_change_nothing_else(setup: Setup, entries: [Entry], days:
 
   spec plain = render(setup, entries, none).bytes
   spec asked = render(setup, entries, days).bytes
-  claim if closing.summarize(setup.placed, entries) is some(flock) {
-    at = plain.size - summary_rest(setup, flock).size
+  claim if summarize(setup.placed, entries) is some(summary) {
+    at = plain.size - summary_rest(setup, summary).size
     at >= 0 and asked == plain[..at] + recent_line(setup, entries, days).bytes + plain[at..]
   } else {
     asked == plain
@@ -108,12 +108,12 @@ fn key(setup: Setup, has_shipped: Bool) -> Text {
 }
 
 // The summary as far as Feed conversion.
-fn summary_top(setup: Setup, flock: Closing) -> Text {
-  gone = census.departures(flock.deaths, flock.culls, flock.shipped?.birds else 0)
+fn summary_top(setup: Setup, summary: Summary) -> Text {
+  gone = census.departures(summary.deaths, summary.culls, summary.shipped?.birds else 0)
   """
-    Birds            {flock.alive} alive of {setup.placed}, with {gone}
-    Bird-days        {flock.bird_days} through {flock.date}
-    Feed conversion  {closing_conversion(setup, flock.measured)}
+    Birds            {summary.alive} alive of {setup.placed}, with {gone}
+    Bird-days        {summary.bird_days} through {summary.date}
+    Feed conversion  {conversion_figure(setup, summary.measured)}
 
     """
 }
@@ -121,20 +121,20 @@ fn summary_top(setup: Setup, flock: Closing) -> Text {
 fn recent_line(setup: Setup, entries: [Entry], days: Days) -> Text {
   proved require entries.size <= max_days and has_running_totals(entries)
 
-  "Recent FCR       {closing_recent(setup, recent.period(entries, days))}\n"
+  "Recent FCR       {recent_figure(setup, recent.period(entries, days))}\n"
 }
 
-fn summary_rest(setup: Setup, flock: Closing) -> Text {
-  var lines = "Uniformity       {closing_uniformity(setup, flock.sampled)}\n"
-  if flock.shipped is some(shipped) {
-    lines.add("Shipped          {closing_shipped(shipped)}\n")
-    lines.add("Settlement       {closing_settlement(flock)}\n")
+fn summary_rest(setup: Setup, summary: Summary) -> Text {
+  var lines = "Uniformity       {uniformity_figure(setup, summary.sampled)}\n"
+  if summary.shipped is some(shipped) {
+    lines.add("Shipped          {shipped_figure(shipped)}\n")
+    lines.add("Settlement       {settlement_figure(summary)}\n")
   }
 
   lines
 }
 
-fn closing_conversion(setup: Setup, measured: MeasuredDay?) -> Text {
+fn conversion_figure(setup: Setup, measured: MeasuredDay?) -> Text {
   claim result.starts_with("unavailable") == (measured?.ratio_thousandths is none)
 
   day = measured else return too_thin(setup)
@@ -142,7 +142,7 @@ fn closing_conversion(setup: Setup, measured: MeasuredDay?) -> Text {
   "{fixed_point(ratio, 3, shown: 3)} through {day.date}, adjusted for losses"
 }
 
-fn closing_recent(setup: Setup, period: Period?) -> Text {
+fn recent_figure(setup: Setup, period: Period?) -> Text {
   claim result.starts_with("unavailable") == (period?.ratio_thousandths is none)
 
   days = period else return too_thin(setup)
@@ -152,7 +152,7 @@ fn closing_recent(setup: Setup, period: Period?) -> Text {
   "{fixed_point(ratio, 3, shown: 3)} {dates}{warning}"
 }
 
-fn closing_uniformity(setup: Setup, sampled: SampledDay?) -> Text {
+fn uniformity_figure(setup: Setup, sampled: SampledDay?) -> Text {
   claim result.starts_with("unavailable") == (sampled is none)
 
   day = sampled else return too_thin(setup)
@@ -160,16 +160,16 @@ fn closing_uniformity(setup: Setup, sampled: SampledDay?) -> Text {
   "{day.uniformity}% within {band}% of the average on {day.date}"
 }
 
-fn closing_shipped(shipped: Shipped) -> Text {
+fn shipped_figure(shipped: Shipped) -> Text {
   average = fixed_point(shipped.average_milligrams, 3, shown: 1)
   days = fixed_point(shipped.average_day_tenths, 1, shown: 1)
   "{fixed_point(shipped.grams, 3, shown: 3)} kg, averaging {average} g after {days} days"
 }
 
-fn closing_settlement(flock: Closing) -> Text {
-  claim result.starts_with("unavailable") == (flock.settlement is none)
+fn settlement_figure(summary: Summary) -> Text {
+  claim result.starts_with("unavailable") == (summary.settlement is none)
 
-  figures = flock.settlement else return "unavailable: {flock.alive} still alive"
+  figures = summary.settlement else return "unavailable: {summary.alive} still alive"
   ratio = fixed_point(figures.ratio_thousandths, 3, shown: 3)
   "FCR {ratio}, livability {fixed_point(figures.livability_hundredths, 2, shown: 2)}%"
 }

@@ -1,7 +1,7 @@
 // What one day's sample weights say about the flock.
 import ./units { Grams, Percent, SampleSize, Tolerance, Weight, is_rounded }
 
-pub data Summary { average: Weight, uniformity: Percent }
+pub data Sample { average: Weight, uniformity: Percent }
 
 spec fn milligrams(weights: [Weight]) -> Int { weights.sum(weight => weight.units) }
 
@@ -17,16 +17,16 @@ pub spec fn is_uniformity(share: Percent, weights: [Weight], tolerance: Toleranc
   is_rounded(share.units, 10_000 * in_band, weights.size)
 }
 
-pub spec fn is_summary(summary: Summary, weights: [Weight], tolerance: Tolerance) -> Bool {
-  is_rounded(summary.average.units, milligrams(weights), weights.size)
-    and is_uniformity(summary.uniformity, weights, tolerance)
+pub spec fn is_sample_of(sample: Sample, weights: [Weight], tolerance: Tolerance) -> Bool {
+  is_rounded(sample.average.units, milligrams(weights), weights.size)
+    and is_uniformity(sample.uniformity, weights, tolerance)
 }
 
 // Returns none if the sample is too thin.
-pub fn summarize(weights: [Weight], min_size: SampleSize, tolerance: Tolerance) -> Summary? {
+pub fn assess(weights: [Weight], min_size: SampleSize, tolerance: Tolerance) -> Sample? {
   claim (result is none) == (weights.size < min_size)
-  claim if result is some(summary) { is_summary(summary, weights, tolerance) }
-  claim if result is some(summary) { 0 <= summary.uniformity <= 100 }
+  claim if result is some(sample) { is_sample_of(sample, weights, tolerance) }
+  claim if result is some(sample) { 0 <= sample.uniformity <= 100 }
 
   if weights.size < min_size { return none }
   total = weights.sum(weight => i128(weight.units))
@@ -37,7 +37,7 @@ pub fn summarize(weights: [Weight], min_size: SampleSize, tolerance: Tolerance) 
     (i128(weight.units) * weights.size - total).abs() * 10_000 <= total * tolerance.units
   })
 
-  Summary {
+  Sample {
     average: Grams.units(Int(total.div_round(weights.size, :half_up) else never)),
     uniformity: Percent.units(
       Int((i128(within) * 10_000).div_round(weights.size, :half_up) else never)
@@ -46,18 +46,18 @@ pub fn summarize(weights: [Weight], min_size: SampleSize, tolerance: Tolerance) 
 }
 
 // Rounding never lifts an average above a weight that none of its birds exceeds.
-pub proof fn bound_average(summary: Summary, weights: [Weight], tolerance: Tolerance, top: Weight) {
-  require is_summary(summary, weights, tolerance) and every weight in weights { weight <= top }
-  claim summary.average <= top
+pub proof fn bound_average(sample: Sample, weights: [Weight], tolerance: Tolerance, top: Weight) {
+  require is_sample_of(sample, weights, tolerance) and every weight in weights { weight <= top }
+  claim sample.average <= top
 
   bound_milligrams(weights, top)
 }
 
 // An average is never outside its birds' weights.
-pub proof fn average_is_among_weights(summary: Summary, weights: [Weight], tolerance: Tolerance) {
-  require is_summary(summary, weights, tolerance) and weights.size > 0
-  claim any weight in weights { weight <= summary.average }
-  claim any weight in weights { weight >= summary.average }
+pub proof fn average_is_among_weights(sample: Sample, weights: [Weight], tolerance: Tolerance) {
+  require is_sample_of(sample, weights, tolerance) and weights.size > 0
+  claim any weight in weights { weight <= sample.average }
+  claim any weight in weights { weight >= sample.average }
 
   if weights.max() is some(heaviest) { bound_milligrams(weights, heaviest) }
   if weights.min() is some(lightest) { bound_milligrams_below(weights, lightest) }

@@ -8,7 +8,7 @@ import ./shipping { Settlement, Shipped, is_total }
 import ./units { Birds, Percent, Placed, is_rounded }
 
 // The flock at the end of its last recorded day.
-pub data Closing {
+pub data Summary {
   date: Date,
   alive: Birds,
   deaths: i128,
@@ -29,14 +29,14 @@ pub data MeasuredDay {
 // The latest day with a usable sample.
 pub data SampledDay { date: Date, uniformity: Percent }
 
-spec fn is_closing_count(closing: Closing, placed: Int, records: [Record]) -> Bool {
+spec fn has_final_counts(summary: Summary, placed: Int, records: [Record]) -> Bool {
   records.size > 0
-    and closing.date == records[records.size - 1].date
-    and closing.deaths == records.sum(record => record.deaths)
-    and closing.culls == records.sum(record => record.culls)
-    and is_total(closing.shipped, records.map(record => record.load))
-    and closing.alive + closing.deaths + closing.culls + (closing.shipped?.birds else 0) == placed
-    and closing.bird_days == bird_days_in(placed, records)
+    and summary.date == records[records.size - 1].date
+    and summary.deaths == records.sum(record => record.deaths)
+    and summary.culls == records.sum(record => record.culls)
+    and is_total(summary.shipped, records.map(record => record.load))
+    and summary.alive + summary.deaths + summary.culls + (summary.shipped?.birds else 0) == placed
+    and summary.bird_days == bird_days_in(placed, records)
 }
 
 spec fn gives_weight(entry: Entry, setup: Setup) -> Bool {
@@ -78,14 +78,14 @@ spec fn is_settlement(settlement: Settlement?, placed: Int, records: [Record]) -
 }
 
 // Returns none if there are no entries.
-pub fn summarize(placed: Placed, entries: [Entry]) -> Closing? {
+pub fn summarize(placed: Placed, entries: [Entry]) -> Summary? {
   proved require entries.size <= max_days
   claim never panics
 
   last = try entries.last()
   shipped = shipping.total(entries.map(entry => entry.record.load))
   feed_grams = entries.sum(entry => i128(entry.record.feed.units))
-  Closing {
+  Summary {
     date: last.record.date,
     alive: last.count.alive,
     deaths: entries.sum(entry => i128(entry.record.deaths)),
@@ -117,24 +117,24 @@ pub proof fn agrees_with_records(setup: Setup, records: [Record], entries: [Entr
   require has_counts(entries, setup, records) and entries.size <= max_days
   require every entry in entries { has_sample(entry, setup) and has_measured(entry, setup) }
   claim (summarize(setup.placed, entries) is none) == (records.size == 0)
-  claim if summarize(setup.placed, entries) is some(closing) {
-    is_closing_count(closing, setup.placed, records)
+  claim if summarize(setup.placed, entries) is some(summary) {
+    has_final_counts(summary, setup.placed, records)
   }
 
-  claim if summarize(setup.placed, entries) is some(closing) {
-    is_latest_measured(closing.measured, setup, entries)
+  claim if summarize(setup.placed, entries) is some(summary) {
+    is_latest_measured(summary.measured, setup, entries)
   }
 
-  claim if summarize(setup.placed, entries) is some(closing) {
-    is_latest_sampled(closing.sampled, setup, entries)
+  claim if summarize(setup.placed, entries) is some(summary) {
+    is_latest_sampled(summary.sampled, setup, entries)
   }
 }
 
 // So does its settlement, in which no sample has a part.
 pub proof fn settlement_agrees_with_records(setup: Setup, records: [Record], entries: [Entry]) {
   require has_counts(entries, setup, records) and entries.size <= max_days
-  claim if summarize(setup.placed, entries) is some(closing) {
-    is_settlement(closing.settlement, setup.placed, records)
+  claim if summarize(setup.placed, entries) is some(summary) {
+    is_settlement(summary.settlement, setup.placed, records)
   }
 
   spec daily = entries.map(entry => entry.record.load)
@@ -142,11 +142,11 @@ pub proof fn settlement_agrees_with_records(setup: Setup, records: [Record], ent
   prove daily.sum(load => load.weight.units) == records.sum(record => record.load.weight.units)
   prove entries.sum(entry => i128(entry.record.feed.units))
     == records.sum(record => record.feed.units)
-  if summarize(setup.placed, entries) is some(closing) and closing.shipped is some(shipped) {
+  if summarize(setup.placed, entries) is some(summary) and summary.shipped is some(shipped) {
     prove shipped.birds == records.sum(record => record.load.birds)
     prove shipped.grams == records.sum(record => record.load.weight.units)
-    prove closing.alive == alive_after(setup.placed, records)
-    if closing.settlement is some(figures) {
+    prove summary.alive == alive_after(setup.placed, records)
+    if summary.settlement is some(figures) {
       prove is_rounded(
         figures.ratio_thousandths,
         1000 * entries.sum(entry => i128(entry.record.feed.units)),

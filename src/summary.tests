@@ -1,7 +1,7 @@
 import ./fixtures { date, day }
 
 // For 10 birds of 100 g, of which two make a sample.
-fn closing_of(records: [Record]) -> Closing? {
+fn summary_of(records: [Record]) -> Summary? {
   setup = Setup { placed: 10, start_weight: 100, min_sample: 2, tolerance: 10 }
   summarize(setup.placed, ledger.build(setup, records))
 }
@@ -16,7 +16,7 @@ test "the counts go through the last day, and the other figures through the last
   // One bird gained 100 g and nine gained 200 g, on 3 kg of feed.
   measured = MeasuredDay { date: date(2), ratio_thousandths: 1579 }
   sampled = SampledDay { date: date(2), uniformity: 33.33 }
-  expect closing_of(records) == Closing {
+  expect summary_of(records) == Summary {
     date: date(3),
     alive: 3,
     deaths: 3,
@@ -31,8 +31,8 @@ test "the counts go through the last day, and the other figures through the last
 
 test "an earlier ratio doesn't stand in for a day with no gain" {
   records = [day(1, feed: 1, weights: [200, 200]), day(2, weights: [100, 100])]
-  expect closing_of(records)?.measured == MeasuredDay { date: date(2), ratio_thousandths: none }
-  expect closing_of(records)?.sampled == SampledDay { date: date(2), uniformity: 100 }
+  expect summary_of(records)?.measured == MeasuredDay { date: date(2), ratio_thousandths: none }
+  expect summary_of(records)?.sampled == SampledDay { date: date(2), uniformity: 100 }
 }
 
 test "a later load moves the feed conversion on, but not the uniformity" {
@@ -42,26 +42,26 @@ test "a later load moves the feed conversion on, but not the uniformity" {
     day(3, feed: 4, shipped: 1, kg: 0.4),
   ]
 
-  expect closing_of(records)?.measured == MeasuredDay { date: date(2), ratio_thousandths: 1500 }
-  expect closing_of(records)?.sampled == SampledDay { date: date(1), uniformity: 100 }
+  expect summary_of(records)?.measured == MeasuredDay { date: date(2), ratio_thousandths: 1500 }
+  expect summary_of(records)?.sampled == SampledDay { date: date(1), uniformity: 100 }
 }
 
 test "thin samples on several days don't add up to a usable one" {
-  expect closing_of([day(1, weights: [200]), day(2, weights: [300])]) is some(closing)
-    and closing.measured is none
-    and closing.sampled is none
+  expect summary_of([day(1, weights: [200]), day(2, weights: [300])]) is some(summary)
+    and summary.measured is none
+    and summary.sampled is none
 }
 
 test "a flock is settled on all its feed, once no bird is alive, whatever it gained" {
   // The birds shipped weigh less than the chicks did, and the last one dies after the catch.
   records = [day(1, feed: 1, shipped: 9, kg: 0.8), day(2, deaths: 1, feed: 2), day(3, feed: 0.002)]
-  expect closing_of(records[..1])?.settlement is none
-  expect closing_of(records)?.settlement
+  expect summary_of(records[..1])?.settlement is none
+  expect summary_of(records)?.settlement
     == Settlement { ratio_thousandths: 3753, livability_hundredths: 9000 }
 }
 
 test "a flock that was wholly lost isn't settled" {
-  expect closing_of([day(1, deaths: 10, feed: 1)])?.settlement is none
+  expect summary_of([day(1, deaths: 10, feed: 1)])?.settlement is none
 }
 
-expect closing_of([]) is none
+expect summary_of([]) is none
