@@ -1,9 +1,7 @@
 // Feed conversion, with credit for what the lost and the shipped birds gained.
 import ./census { Count, alive_after, max_days }
 import ./records { Record }
-import ./units { Birds, Weight, is_rounded }
-
-const max_units = Int.max_value()  // The most that a weight or a day's feed can hold.
+import ./units { Birds, Weight, is_rounded, max_units }
 
 // No flock gains or loses more, so the difference of two gains fits in an i128.
 const max_gain = i128(max_units) * max_units
@@ -17,10 +15,10 @@ pub data Totals {
 }
 
 // What the birds that were lost in the first `days` days weighed, each on the day it was lost.
-spec fn lost_weight(records: [Record], weights: [Weight], days: Int) -> Int {
-  if not (0 < days <= min(records.size, weights.size)) { return 0 }
+spec fn lost_weight(records: [Record], daily_weights: [Weight], days: Int) -> Int {
+  if not (0 < days <= min(records.size, daily_weights.size)) { return 0 }
   lost = records[days - 1].deaths + records[days - 1].culls
-  lost_weight(records, weights, days - 1) + lost * weights[days - 1].units
+  lost_weight(records, daily_weights, days - 1) + lost * daily_weights[days - 1].units
 }
 
 // What the scale said of the birds that were shipped on these days, in milligrams.
@@ -41,48 +39,50 @@ pub spec fn are_totals(
   placed: Int,
   start: Weight,
   records: [Record],
-  weights: [Weight],
+  daily_weights: [Weight],
   at: Int,
 ) -> Bool {
   if not (0 <= at < records.size) { return false }
   if totals.feed_grams != records[..at + 1].sum(record => record.feed.units) { return false }
-  if at >= weights.size {
+  if at >= daily_weights.size {
     return totals.gain_milligrams is none and totals.ratio_thousandths is none
   }
 
-  living_weight = alive_after(placed, records[..at + 1]) * weights[at].units
-  gone_weight = lost_weight(records, weights, at + 1) + shipped_weight(records[..at + 1])
+  living_weight = alive_after(placed, records[..at + 1]) * daily_weights[at].units
+  gone_weight = lost_weight(records, daily_weights, at + 1) + shipped_weight(records[..at + 1])
   totals.gain_milligrams is some(gain)
     and gain == living_weight + gone_weight - placed * start.units
     and is_ratio(totals.ratio_thousandths, totals.feed_grams, gain, placed)
 }
 
-// Returns the totals for each record. `weights` may end before the records do.
+// Returns the totals for each record. `daily_weights` may end before the records do.
 pub fn running_totals(
   placed: Birds,
   start: Weight,
   records: [Record],
   counts: [Count],
-  weights: [Weight],
+  daily_weights: [Weight],
 ) -> List<Totals> {
   proved require counts.size == records.size <= max_days
   proved require every at, count in counts { count.alive == alive_after(placed, records[..at + 1]) }
   claim never panics
   claim result.size == records.size
-  claim every at, totals in result { are_totals(totals, placed, start, records, weights, at) }
+  claim every at, totals in result {
+    are_totals(totals, placed, start, records, daily_weights, at)
+  }
 
   var days = List<Totals>(), feed_grams: i128 = 0, gone_milligrams: i128 = 0
   for at, record in records {
     invariant days.size == at and feed_grams == records[..at].sum(day => day.feed.units)
-    invariant at > weights.size
-      or gone_milligrams == lost_weight(records, weights, at) + shipped_weight(records[..at])
+    invariant at > daily_weights.size
+      or gone_milligrams == lost_weight(records, daily_weights, at) + shipped_weight(records[..at])
     invariant 0 <= feed_grams <= at * max_units
     invariant 0 <= gone_milligrams <= (placed - alive_after(placed, records[..at])) * max_units
 
     spec lost = record.deaths + record.culls
     prove counts[at].alive == alive_after(placed, records[..at]) - lost - record.load.birds
     feed_grams += record.feed.units
-    weight = weights.get(at) else {
+    weight = daily_weights.get(at) else {
       days.push(Totals { feed_grams, gain_milligrams: none, ratio_thousandths: none })
       continue
     }
@@ -119,16 +119,18 @@ pub proof fn no_ratio_without_growth(
   placed: Birds,
   start: Weight,
   records: [Record],
-  weights: [Weight],
+  daily_weights: [Weight],
   at: Int,
 ) {
-  require are_totals(totals, placed, start, records, weights, at)
+  require are_totals(totals, placed, start, records, daily_weights, at)
   require alive_after(placed, records[..at + 1]) >= 0
-  require every weight in weights { weight <= start }
+  require every weight in daily_weights { weight <= start }
   require every record in records { record.load.is_no_heavier(start) }
   claim totals.ratio_thousandths is none
 
-  if at < weights.size { bound_gone_weight(placed, start, records, weights, at + 1) }
+  if at < daily_weights.size {
+    bound_gone_weight(placed, start, records, daily_weights, at + 1)
+  }
 }
 
 // Losing or shipping birds that had grown never takes away from what the survivors gained.
@@ -137,16 +139,16 @@ pub proof fn losses_cost_no_gain(
   placed: Birds,
   start: Weight,
   records: [Record],
-  weights: [Weight],
+  daily_weights: [Weight],
   at: Int,
 ) {
-  require are_totals(totals, placed, start, records, weights, at) and at < weights.size
-  require every weight in weights { weight >= start }
+  require are_totals(totals, placed, start, records, daily_weights, at) and at < daily_weights.size
+  require every weight in daily_weights { weight >= start }
   require every record in records { record.load.is_no_lighter(start) }
   claim totals.gain_milligrams is some(gain)
-    and gain >= alive_after(placed, records[..at + 1]) * (weights[at].units - start.units)
+    and gain >= alive_after(placed, records[..at + 1]) * (daily_weights[at].units - start.units)
 
-  bound_gone_weight(placed, start, records, weights, at + 1)
+  bound_gone_weight(placed, start, records, daily_weights, at + 1)
 }
 
 // If every bird was shipped, no sample or estimate has any part in the gain.
@@ -155,46 +157,48 @@ pub proof fn shipped_birds_count_at_the_scale(
   placed: Birds,
   start: Weight,
   records: [Record],
-  weights: [Weight],
+  daily_weights: [Weight],
   at: Int,
 ) {
-  require are_totals(totals, placed, start, records, weights, at) and at < weights.size
+  require are_totals(totals, placed, start, records, daily_weights, at) and at < daily_weights.size
   require every record in records { record.deaths == 0 and record.culls == 0 }
   require alive_after(placed, records[..at + 1]) == 0
   claim totals.gain_milligrams is some(gain)
     and gain
       == 1000 * records[..at + 1].sum(record => record.load.weight.units) - placed * start.units
 
-  no_lost_weight(records, weights, at + 1)
+  no_lost_weight(records, daily_weights, at + 1)
 }
 
-proof fn no_lost_weight(records: [Record], weights: [Weight], days: Int) {
+proof fn no_lost_weight(records: [Record], daily_weights: [Weight], days: Int) {
   require every record in records { record.deaths == 0 and record.culls == 0 }
-  claim lost_weight(records, weights, days) == 0
+  claim lost_weight(records, daily_weights, days) == 0
 
-  if days > 0 { no_lost_weight(records, weights, days - 1) }
+  if days > 0 { no_lost_weight(records, daily_weights, days - 1) }
 }
 
 proof fn bound_gone_weight(
   placed: Int,
   start: Weight,
   records: [Record],
-  weights: [Weight],
+  daily_weights: [Weight],
   days: Int,
 ) {
-  require 0 <= days <= min(records.size, weights.size)
+  require 0 <= days <= min(records.size, daily_weights.size)
 
   spec when_placed = (placed - alive_after(placed, records[..days])) * start.units
-  spec when_gone = lost_weight(records, weights, days) + shipped_weight(records[..days])
-  claim if weights.all(weight => weight <= start)
+  spec when_gone = lost_weight(records, daily_weights, days) + shipped_weight(records[..days])
+  claim if daily_weights.all(weight => weight <= start)
       and records.all(record => record.load.is_no_heavier(start)) {
     when_gone <= when_placed
   }
 
-  claim if weights.all(weight => weight >= start)
+  claim if daily_weights.all(weight => weight >= start)
       and records.all(record => record.load.is_no_lighter(start)) {
     when_gone >= when_placed
   }
 
-  if days > 0 { bound_gone_weight(placed, start, records, weights, days - 1) }
+  if days > 0 {
+    bound_gone_weight(placed, start, records, daily_weights, days - 1)
+  }
 }

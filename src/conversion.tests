@@ -3,8 +3,8 @@ import ./fixtures { day }
 import ./units { Grams }
 
 // The last day's totals for a flock of 10 birds of 100 g.
-fn final_totals(records: [Record], weights: [Weight]) -> Totals {
-  running_totals(10, 100, records, census.count(10, records), weights)[records.size - 1]
+fn final_totals(records: [Record], daily_weights: [Weight]) -> Totals {
+  running_totals(10, 100, records, census.count(10, records), daily_weights)[records.size - 1]
 }
 
 test "a lost bird is credited with what it gained until it was lost" {

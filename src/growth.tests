@@ -1,8 +1,8 @@
-test "weights run in straight lines from the start through each sample" {
+test "weights run in straight lines from the start through each measured one" {
   expect estimate(40, [none, none, 70, none, 170, 200]) == [50, 60, 70, 120, 170, 200]
 }
 
-test "the days after the last sample have no weight" {
+test "the days after the last measured weight have none" {
   expect estimate(40, [none, 60, none, none]) == [50, 60]
   expect estimate(40, [none, none]) == []
   expect estimate(40, []) == []
@@ -18,13 +18,13 @@ test "half a milligram is rounded up, whether the flock gains or loses" {
   expect estimate(40, [none, 40.001, none, 40]) == [40.001, 40.001, 40.001, 40]
 }
 
-test "a new sample changes no earlier estimate" (
+test "a new measured weight changes no earlier estimate" (
   start: Weight,
-  averages: List<Weight?>,
+  measured: List<Weight?>,
   next: Weight,
 ) {
-  before = estimate(start, averages)
-  after = estimate(start, averages + [next])
+  before = estimate(start, measured)
+  after = estimate(start, measured + [next])
   expect after[..before.size] == before
-  expect after.size == averages.size + 1 and after.last() == next
+  expect after.size == measured.size + 1 and after.last() == next
 }

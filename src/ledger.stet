@@ -21,8 +21,8 @@ pub data Entry {
   record: Record,
   count: Count,
   sample: Sample?,    // None if too few birds were weighed.
-  measured: Weight?,  // None if too few were shipped as well.
-  weight: Weight?,    // None after the last measured one.
+  measured: Weight?,  // The sample's average, or else the load's. None if that's too small as well.
+  weight: Weight?,    // Measured or estimated. None after the last measured one.
   totals: Totals,
 }
 
@@ -52,11 +52,16 @@ pub spec fn has_measured(entry: Entry, setup: Setup) -> Bool {
   }
 }
 
-spec fn has_totals(entries: [Entry], setup: Setup, records: [Record], weights: [Weight]) -> Bool {
-  are_estimates(weights, setup.start_weight, entries.map(entry => entry.measured))
+spec fn has_totals(
+  entries: [Entry],
+  setup: Setup,
+  records: [Record],
+  daily_weights: [Weight],
+) -> Bool {
+  are_estimates(daily_weights, setup.start_weight, entries.map(entry => entry.measured))
     and every at, entry in entries {
-      entry.weight == weights.get(at)
-        and are_totals(entry.totals, setup.placed, setup.start_weight, records, weights, at)
+      entry.weight == daily_weights.get(at)
+        and are_totals(entry.totals, setup.placed, setup.start_weight, records, daily_weights, at)
     }
 }
 
@@ -106,7 +111,7 @@ pub fn build(setup: Setup, records: [Record]) -> List<Entry> {
   }
 
   claim if succeeds {
-    any weights: List<Weight> { has_totals(result, setup, records, weights) }
+    any daily_weights: List<Weight> { has_totals(result, setup, records, daily_weights) }
   }
 
   claim if succeeds { has_running_totals(result) }
@@ -142,18 +147,19 @@ pub fn build(setup: Setup, records: [Record]) -> List<Entry> {
 
   counts = census.count(setup.placed, records)
   samples = records.map(record => assess(record.weights, setup.min_sample, setup.tolerance))
-  averages = List.filled_by(records.size, at => {
+  measured = List.filled_by(records.size, at => {
     samples[at]?.average else records[at].load.average(setup.min_sample, counts[at].began)
   })
 
-  weights = growth.estimate(setup.start_weight, averages)
-  totals = conversion.running_totals(setup.placed, setup.start_weight, records, counts, weights)
+  daily_weights = growth.estimate(setup.start_weight, measured)
+  totals =
+    conversion.running_totals(setup.placed, setup.start_weight, records, counts, daily_weights)
   entries = List.filled_by(records.size, at => Entry {
     record: records[at],
     count: counts[at],
     sample: samples[at],
-    measured: averages[at],
-    weight: weights.get(at),
+    measured: measured[at],
+    weight: daily_weights.get(at),
     totals: totals[at],
   })
 
@@ -163,23 +169,31 @@ pub fn build(setup: Setup, records: [Record]) -> List<Entry> {
     }
   }
 
-  // The weights end on a day with a sample or a load, so it and all before it began with birds.
-  prove every at in 0..weights.size { alive_after(setup.placed, records[..at]) > 0 } by {
-    census.alive_never_rises(setup.placed, records, at, weights.size - 1)
+  // The daily weights end on a day with a sample or a load, so it and all before it began with
+  // birds.
+  prove every at in 0..daily_weights.size { alive_after(setup.placed, records[..at]) > 0 } by {
+    census.alive_never_rises(setup.placed, records, at, daily_weights.size - 1)
   }
 
-  // These are the weights that the claim about the totals says exist.
-  prove has_totals(entries, setup, records, weights)
+  // These are the daily weights that the claim about the totals says exist.
+  prove has_totals(entries, setup, records, daily_weights)
   prove if never_grew(setup, records) { totals.all(day => day.ratio_thousandths is none) } by {
     spec start = setup.start_weight
-    prove every at in 0..records.size { (averages[at] else start) <= start } by {
+    prove every at in 0..records.size { (measured[at] else start) <= start } by {
       if samples[at] is some(sample) {
         bound_average(sample, records[at].weights, setup.tolerance, start)
       }
     }
 
     prove every at in 0..records.size { totals[at].ratio_thousandths is none } by {
-      conversion.no_ratio_without_growth(totals[at], setup.placed, start, records, weights, at)
+      conversion.no_ratio_without_growth(
+        totals[at],
+        setup.placed,
+        start,
+        records,
+        daily_weights,
+        at,
+      )
     }
   }
 

@@ -4,7 +4,7 @@ import ./census { is_possible, max_days }
 import ./conversion
 import ./ledger { Entry, Setup, has_counts, has_running_totals }
 import ./records { Record }
-import ./units { Birds, Days, is_rounded }
+import ./units { Birds, Days, is_rounded, max_units }
 
 pub data Period {
   from: Date,
@@ -159,5 +159,5 @@ pub proof fn agrees_with_dates(setup: Setup, records: [Record], entries: [Entry]
 }
 
 proof fn bound_feed(entries: [Entry]) {
-  claim 0 <= entries.sum(day => day.record.feed.units) <= entries.size * Int.max_value()
+  claim 0 <= entries.sum(day => day.record.feed.units) <= entries.size * max_units
 }

@@ -23,12 +23,12 @@ pub spec fn is_sample_of(sample: Sample, weights: [Weight], tolerance: Tolerance
 }
 
 // Returns none if the sample is too thin.
-pub fn assess(weights: [Weight], min_size: SampleSize, tolerance: Tolerance) -> Sample? {
-  claim (result is none) == (weights.size < min_size)
+pub fn assess(weights: [Weight], min_sample: SampleSize, tolerance: Tolerance) -> Sample? {
+  claim (result is none) == (weights.size < min_sample)
   claim if result is some(sample) { is_sample_of(sample, weights, tolerance) }
   claim if result is some(sample) { 0 <= sample.uniformity <= 100 }
 
-  if weights.size < min_size { return none }
+  if weights.size < min_sample { return none }
   total = weights.sum(weight => i128(weight.units))
 
   // Both sides are multiplied by the sample's size, so that rounding the average can't move a bird

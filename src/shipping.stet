@@ -2,9 +2,7 @@
 // these figures.
 import ./census { max_days }
 import ./loads { Load }
-import ./units { Birds, Placed, is_rounded }
-
-const max_units = Int.max_value()  // The most that a load or a day's feed can hold.
+import ./units { Birds, Placed, is_rounded, max_units }
 
 pub data Shipped {
   birds: i128,

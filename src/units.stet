@@ -3,6 +3,8 @@
 pub type Grams = Decimal(3)      // Its units are milligrams.
 pub type Kilograms = Decimal(3)  // Its units are grams.
 
+pub const max_units = Int.max_value()  // The most units that either of those can hold.
+
 pub type Birds = Int where it >= 0, "can't be negative"
 pub type Placed = Int where it >= 1, "must be at least 1"  // The birds that a flock starts with.
 pub type Days = Int where it >= 1, "must be at least 1"  // The length of a period.
