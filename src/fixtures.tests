@@ -1,5 +1,6 @@
 // Builds records for the tests, as values and as CSV.
 import time { Date }
+import ./averages { Average }
 import ./loads { Load }
 import ./records { Record }
 import ./units { Amount, Birds, Weight }
@@ -39,3 +40,6 @@ pub fn day(
 ) -> Record {
   Record { date: date(n), deaths, culls, feed, weights, load: Load { birds: shipped, weight: kg } }
 }
+
+pub fn exactly(weight: Weight) -> Average { Average { weight, is_exact: true } }
+pub fn rounded_to(weight: Weight) -> Average { Average { weight, is_exact: false } }

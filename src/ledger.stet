@@ -1,10 +1,11 @@
 // Puts each day's figures together.
+import ./averages { Average }
 import ./census {
   Count, Rejected, alive_after, bird_days_in, is_first_impossible, is_possible, max_days,
 }
 import ./conversion { Totals, are_totals }
 import ./growth { are_estimates }
-import ./loads { is_average }
+import ./loads { is_load_average }
 import ./records { Record }
 import ./sample { Sample, assess, average_is_among_weights, bound_average, is_sample_of }
 import ./units { Placed, SampleSize, Tolerance, Weight }
@@ -20,9 +21,9 @@ pub data Setup {
 pub data Entry {
   record: Record,
   count: Count,
-  sample: Sample?,    // None if too few birds were weighed.
-  measured: Weight?,  // The sample's average, or else the load's. None if that's too small as well.
-  weight: Weight?,    // Measured or estimated. None after the last measured one.
+  sample: Sample?,     // None if too few birds were weighed.
+  measured: Average?,  // The sample's, or else the load's. None if that's too small as well.
+  weight: Weight?,     // Measured or estimated. None after the last measured one.
   totals: Totals,
 }
 
@@ -48,7 +49,7 @@ pub spec fn has_sample(entry: Entry, setup: Setup) -> Bool {
 pub spec fn has_measured(entry: Entry, setup: Setup) -> Bool {
   match entry.sample {
     some(sample) => entry.measured == sample.average
-    none => is_average(entry.measured, entry.record.load, setup.min_sample, entry.count.began)
+    none => is_load_average(entry.measured, entry.record.load, setup.min_sample, entry.count.began)
   }
 }
 
@@ -58,7 +59,7 @@ spec fn has_totals(
   records: [Record],
   daily_weights: [Weight],
 ) -> Bool {
-  are_estimates(daily_weights, setup.start_weight, entries.map(entry => entry.measured))
+  are_estimates(daily_weights, setup.start_weight, entries.map(entry => entry.measured?.weight))
     and every at, entry in entries {
       entry.weight == daily_weights.get(at)
         and are_totals(entry.totals, setup.placed, setup.start_weight, records, daily_weights, at)
@@ -83,9 +84,9 @@ spec fn never_grew(setup: Setup, records: [Record]) -> Bool {
 }
 
 spec fn is_near_every_bird(entry: Entry) -> Bool {
-  sample = entry.sample else return true
+  average = entry.sample?.average else return true
   every weight in entry.record.weights {
-    sample.average.units <= 8 * weight.units and weight.units <= 8 * sample.average.units
+    average.weight.units <= 8 * weight.units and weight.units <= 8 * average.weight.units
   }
 }
 
@@ -151,7 +152,7 @@ pub fn build(setup: Setup, records: [Record]) -> List<Entry> {
     samples[at]?.average else records[at].load.average(setup.min_sample, counts[at].began)
   })
 
-  daily_weights = growth.estimate(setup.start_weight, measured)
+  daily_weights = growth.estimate(setup.start_weight, measured.map(average => average?.weight))
   totals =
     conversion.running_totals(setup.placed, setup.start_weight, records, counts, daily_weights)
   entries = List.filled_by(records.size, at => Entry {
@@ -179,7 +180,7 @@ pub fn build(setup: Setup, records: [Record]) -> List<Entry> {
   prove has_totals(entries, setup, records, daily_weights)
   prove if never_grew(setup, records) { totals.all(day => day.ratio_thousandths is none) } by {
     spec start = setup.start_weight
-    prove every at in 0..records.size { (measured[at] else start) <= start } by {
+    prove every at in 0..records.size { (measured[at]?.weight else start) <= start } by {
       if samples[at] is some(sample) {
         bound_average(sample, records[at].weights, setup.tolerance, start)
       }

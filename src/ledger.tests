@@ -1,6 +1,6 @@
 import random
 import time
-import ./fixtures { day }
+import ./fixtures { day, exactly, rounded_to }
 import ./recent
 import ./units { Grams, Kilograms }
 
@@ -178,11 +178,11 @@ test "a load gives the day's weight only if it's large enough and there's no usa
     day(4, weights: [300], shipped: 2, kg: 0.6),
   ])
 
-  expect entries.map(entry => entry.measured) == [none, 100.667, 200, none]
+  expect entries.map(entry => entry.measured) == [none, rounded_to(100.667), exactly(200), none]
   expect entries.map(entry => entry.weight) == [70.334, 100.667, 200, none]
 }
 
 test "a load isn't one of a sample's weights, for uniformity or the rule of 8 times" {
   entries = build(setup, [day(1, weights: [50, 50, 50], shipped: 5, kg: each(0.05, 1000))])
-  expect entries[0].sample == Sample { average: 50, uniformity: 100 }
+  expect entries[0].sample == Sample { average: exactly(50), uniformity: 100 }
 }

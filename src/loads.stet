@@ -1,5 +1,6 @@
 // A day's load of live birds, as the weighbridge gives it.
-import ./units { Birds, Grams, Kilograms, SampleSize, Weight, is_rounded }
+import ./averages { Average, is_average_of }
+import ./units { Birds, Kilograms, SampleSize, Weight }
 
 // A load's average has to be in this range, which catches tonnes or grams typed for kilograms.
 pub const min_bird_grams = 10
@@ -22,21 +23,21 @@ pub spec fn Load.is_large_enough(self, min_sample: Int, began: Int) -> Bool {
   @birds >= min_sample and 10 * @birds >= began
 }
 
-pub spec fn is_average(average: Weight?, load: Load, min_sample: Int, began: Int) -> Bool {
+pub spec fn is_load_average(average: Average?, load: Load, min_sample: Int, began: Int) -> Bool {
   match average {
-    some(weight) => load.is_large_enough(min_sample, began)
-      and is_rounded(weight.units, 1000 * load.weight.units, load.birds)
+    some(found) => load.is_large_enough(min_sample, began)
+      and is_average_of(found, 1000 * load.weight.units, load.birds)
     none => not load.is_large_enough(min_sample, began)
   }
 }
 
 // Returns none if the load is too small to stand for the birds that began its day.
-pub fn Load.average(self, min_sample: SampleSize, began: Birds) -> Weight? {
-  claim is_average(result, self, min_sample, began)
-  claim if result is some(average) { 10 <= average <= 200_000 }
+pub fn Load.average(self, min_sample: SampleSize, began: Birds) -> Average? {
+  claim is_load_average(result, self, min_sample, began)
+  claim if result is some(average) { 10 <= average.weight <= 200_000 }
 
   if @birds < min_sample or i128(@birds) * 100 < i128(began) * min_percent_of_flock { return none }
-  Weight(Grams.units(Int((i128(@weight.units) * 1000).div_round(@birds, :half_up) else never)))
+  Average(i128(@weight.units) * 1000, @birds)
 }
 
 pub spec fn Load.is_no_heavier(self, average: Weight) -> Bool {

@@ -19,16 +19,6 @@ spec fn is_last_measured(entries: [Entry], last: Int) -> Bool {
     and every later in last + 1..entries.size { entries[later].measured is none }
 }
 
-// Whether the day's weight is just what its sample, or else its load, averaged.
-spec fn is_unrounded(entry: Entry) -> Bool {
-  weight = entry.measured else return false
-  if entry.sample is not none {
-    weight.units * entry.record.weights.size == entry.record.weights.sum(bird => bird.units)
-  } else {
-    weight.units * entry.record.load.birds == 1000 * entry.record.load.weight.units
-  }
-}
-
 spec fn gain_after(entries: [Entry]) -> i128? {
   if entries.size == 0 { 0 } else { entries[entries.size - 1].totals.gain_milligrams }
 }
@@ -56,7 +46,8 @@ spec fn covers(period: Period, entries: [Entry], first: Int, last: Int) -> Bool 
   after = gain_after(entries[..last + 1]) else return false
   gain = after - before
   began = entries[first].count.began
-  has_gain = gain > began and (first == 0 or is_unrounded(entries[first - 1]) or gain >= 2 * began)
+  has_gain = gain > began
+    and (first == 0 or entries[first - 1].measured?.is_exact == true or gain >= 2 * began)
   period.from == entries[first].record.date
     and period.through == entries[last].record.date
     and names_unsampled(period, entries, first, last)
@@ -108,18 +99,7 @@ fn unsampled_end(earlier: [Entry], last_day: Entry) -> Date? {
 // `conversion.ratio` allows a milligram a bird for rounding the weights that a gain ends at. If the
 // weight that it starts from was rounded too, that can add almost another.
 fn may_be_rounding(gain_milligrams: i128, began: Birds, day_before: Entry) -> Bool {
-  gain_milligrams < 2 * i128(began) and not has_exact_weight(day_before)
-}
-
-// Whether the day's weight was measured, and came to a whole number of milligrams.
-fn has_exact_weight(entry: Entry) -> Bool {
-  (weights, load) = (entry.record.weights, entry.record.load)
-  average = i128((entry.measured else return false).units)
-  if entry.sample is none {
-    return average * load.birds == i128(load.weight.units) * 1000
-  }
-
-  average * weights.size == weights.sum(weight => i128(weight.units))
+  gain_milligrams < 2 * i128(began) and day_before.measured?.is_exact != true
 }
 
 // The running feed in grams and gain in milligrams. Before the first record, both are 0.

@@ -1,7 +1,8 @@
 // What one day's sample weights say about the flock.
-import ./units { Grams, Percent, SampleSize, Tolerance, Weight, is_rounded }
+import ./averages { Average, is_average_of }
+import ./units { Percent, SampleSize, Tolerance, Weight, is_rounded }
 
-pub data Sample { average: Weight, uniformity: Percent }
+pub data Sample { average: Average, uniformity: Percent }
 
 spec fn milligrams(weights: [Weight]) -> Int { weights.sum(weight => weight.units) }
 
@@ -18,7 +19,7 @@ pub spec fn is_uniformity(share: Percent, weights: [Weight], tolerance: Toleranc
 }
 
 pub spec fn is_sample_of(sample: Sample, weights: [Weight], tolerance: Tolerance) -> Bool {
-  is_rounded(sample.average.units, milligrams(weights), weights.size)
+  is_average_of(sample.average, milligrams(weights), weights.size)
     and is_uniformity(sample.uniformity, weights, tolerance)
 }
 
@@ -38,7 +39,7 @@ pub fn assess(weights: [Weight], min_sample: SampleSize, tolerance: Tolerance) -
   })
 
   Sample {
-    average: Grams.units(Int(total.div_round(weights.size, :half_up) else never)),
+    average: Average(total, weights.size),
     uniformity: Percent.units(
       Int((i128(within) * 10_000).div_round(weights.size, :half_up) else never)
     ),
@@ -48,7 +49,7 @@ pub fn assess(weights: [Weight], min_sample: SampleSize, tolerance: Tolerance) -
 // Rounding never lifts an average above a weight that none of its birds exceeds.
 pub proof fn bound_average(sample: Sample, weights: [Weight], tolerance: Tolerance, top: Weight) {
   require is_sample_of(sample, weights, tolerance) and every weight in weights { weight <= top }
-  claim sample.average <= top
+  claim sample.average.weight <= top
 
   bound_milligrams(weights, top)
 }
@@ -56,8 +57,8 @@ pub proof fn bound_average(sample: Sample, weights: [Weight], tolerance: Toleran
 // An average is never outside its birds' weights.
 pub proof fn average_is_among_weights(sample: Sample, weights: [Weight], tolerance: Tolerance) {
   require is_sample_of(sample, weights, tolerance) and weights.size > 0
-  claim any weight in weights { weight <= sample.average }
-  claim any weight in weights { weight >= sample.average }
+  claim any weight in weights { weight <= sample.average.weight }
+  claim any weight in weights { weight >= sample.average.weight }
 
   if weights.max() is some(heaviest) { bound_milligrams(weights, heaviest) }
   if weights.min() is some(lightest) { bound_milligrams_below(weights, lightest) }

@@ -1,3 +1,5 @@
+import ./fixtures { exactly, rounded_to }
+
 fn uniformity(weights: [Weight], tolerance: Tolerance) -> Percent? {
   assess(weights, 2, tolerance)?.uniformity
 }
@@ -9,11 +11,11 @@ test "a bird on the edge of the band is inside it" {
 }
 
 test "the band is around the exact average, and not the rounded one" {
-  expect assess([100, 100, 100.001], 2, 0) == Sample { average: 100, uniformity: 0 }
+  expect assess([100, 100, 100.001], 2, 0) == Sample { average: rounded_to(100), uniformity: 0 }
 }
 
 test "a half is rounded up" {
-  expect assess([40, 40.001], 2, 10)?.average == 40.001
+  expect assess([40, 40.001], 2, 10)?.average == rounded_to(40.001)
 
   // One bird in 32 is 3.125%.
   var weights: List<Weight> = [100, 40, 130, 130]
@@ -22,18 +24,18 @@ test "a half is rounded up" {
 }
 
 test "a flock of two sizes can have no bird near its average" {
-  expect assess([1000, 3000, 1000, 3000], 2, 10) == Sample { average: 2000, uniformity: 0 }
+  expect assess([1000, 3000, 1000, 3000], 2, 10) == Sample { average: exactly(2000), uniformity: 0 }
 }
 
 test "a sample needs the minimum number of birds" {
   expect assess([], 3, 10) is none
   expect assess([40, 41], 3, 10) is none
-  expect assess([40, 41, 41], 3, 10) == Sample { average: 40.667, uniformity: 100 }
+  expect assess([40, 41, 41], 3, 10) == Sample { average: rounded_to(40.667), uniformity: 100 }
 }
 
 test "birds of one weight are wholly uniform" (weight: Weight, tolerance: Tolerance) {
   expect assess([weight, weight, weight], 2, tolerance)
-    == Sample { average: weight, uniformity: 100 }
+    == Sample { average: exactly(weight), uniformity: 100 }
 }
 
 test "a wider band never lowers uniformity" (weights: List<Weight>, a: Tolerance, b: Tolerance) {
