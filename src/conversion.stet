@@ -24,12 +24,16 @@ spec fn lost_weight(records: [Record], daily_weights: [Weight], days: Int) -> In
 // What the scale said of the birds that were shipped on these days, in milligrams.
 spec fn shipped_weight(days: [Record]) -> Int { 1000 * days.sum(day => day.load.weight.units) }
 
-spec fn is_ratio(ratio: i128?, feed_grams: Int, gain_milligrams: Int, birds: Int) -> Bool {
-  match ratio {
-    some(thousandths) =>
-      gain_milligrams > birds and is_rounded(thousandths, feed_grams * 1_000_000, gain_milligrams)
-    none => gain_milligrams <= birds
-  }
+pub spec fn is_ratio(
+  ratio: i128?,
+  feed_grams: Int,
+  gain_milligrams: Int,
+  birds: Int,
+  is_start_exact: Bool,
+) -> Bool {
+  has_gain = gain_milligrams > birds and (is_start_exact or gain_milligrams >= 2 * birds)
+  thousandths = ratio else return not has_gain
+  has_gain and is_rounded(thousandths, feed_grams * 1_000_000, gain_milligrams)
 }
 
 // The gain is what the living birds weigh and the lost and shipped ones weighed, less what was
@@ -52,7 +56,7 @@ pub spec fn are_totals(
   gone_weight = lost_weight(records, daily_weights, at + 1) + shipped_weight(records[..at + 1])
   totals.gain_milligrams is some(gain)
     and gain == living_weight + gone_weight - placed * start.units
-    and is_ratio(totals.ratio_thousandths, totals.feed_grams, gain, placed)
+    and is_ratio(totals.ratio_thousandths, totals.feed_grams, gain, placed, is_start_exact: true)
 }
 
 // Returns the totals for each record. `daily_weights` may end before the records do.
@@ -94,22 +98,29 @@ pub fn running_totals(
     days.push(Totals {
       feed_grams,
       gain_milligrams: gain,
-      ratio_thousandths: ratio(feed_grams, gain, placed),
+      ratio_thousandths: ratio(feed_grams, gain, placed, is_start_exact: true),
     })
   }
 
   days
 }
 
-// `birds` is how many began the days that the feed and the gain are for.
-pub fn ratio(feed_grams: i128, gain_milligrams: i128, birds: Birds) -> i128? {
+// `birds` is how many began the days that the feed and the gain are for, and `is_start_exact` is
+// whether their weight then was neither rounded nor estimated.
+pub fn ratio(feed_grams: i128, gain_milligrams: i128, birds: Birds, is_start_exact: Bool) -> i128? {
   proved require 0 <= feed_grams <= max_days * max_units
-  claim is_ratio(result, feed_grams, gain_milligrams, birds)
+  claim is_ratio(result, feed_grams, gain_milligrams, birds, is_start_exact)
 
-  // Rounding an average, and then an estimate, can add half a milligram each to a bird's weight. So
-  // up to a milligram a bird may be no gain at all.
-  if gain_milligrams <= birds { return none }
+  if not is_enough_gain(gain_milligrams, birds, is_start_exact) { return none }
   (feed_grams * 1_000_000).div_round(gain_milligrams, :half_up)
+}
+
+// A gain is enough to divide by only if rounding can't be all of it. Rounding an average, and then
+// an estimate, can add half a milligram each to a weight that the gain ends at. So up to 1 mg a
+// bird may be no gain at all. If the weight that it starts from isn't exact either, that can add
+// almost 1 mg more.
+fn is_enough_gain(gain_milligrams: i128, birds: Birds, is_start_exact: Bool) -> Bool {
+  gain_milligrams > birds and (is_start_exact or gain_milligrams >= 2 * i128(birds))
 }
 
 // A flock that never outweighed its start, on the scale or off it, is never shown a ratio, however

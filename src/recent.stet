@@ -1,10 +1,10 @@
 // Feed conversion for the last few days alone, as the difference of two days' running totals.
 import time { Date }
 import ./census { is_possible, max_days }
-import ./conversion
+import ./conversion { is_ratio }
 import ./ledger { Entry, Setup, has_counts, has_running_totals }
 import ./records { Record }
-import ./units { Birds, Days, is_rounded, max_units }
+import ./units { Days, max_units }
 
 pub data Period {
   from: Date,
@@ -44,17 +44,12 @@ spec fn covers(period: Period, entries: [Entry], first: Int, last: Int) -> Bool 
   feed_grams = entries[first..last + 1].sum(day => day.record.feed.units)
   before = gain_after(entries[..first]) else return false
   after = gain_after(entries[..last + 1]) else return false
-  gain = after - before
   began = entries[first].count.began
-  has_gain = gain > began
-    and (first == 0 or entries[first - 1].measured?.is_exact == true or gain >= 2 * began)
+  is_start_exact = first == 0 or entries[first - 1].measured?.is_exact == true
   period.from == entries[first].record.date
     and period.through == entries[last].record.date
     and names_unsampled(period, entries, first, last)
-    and match period.ratio_thousandths {
-      some(ratio) => has_gain and is_rounded(ratio, 1_000_000 * feed_grams, gain)
-      none => not has_gain
-    }
+    and is_ratio(period.ratio_thousandths, feed_grams, after - before, began, is_start_exact)
 }
 
 // Returns the `days` days that end on the latest measured weight, or as many as there are. Returns
@@ -77,11 +72,10 @@ pub fn period(entries: [Entry], days: Days) -> Period? {
   (feed, gain) = (feed_through - feed_before, gain_through - gain_before)
   proof bound_feed(entries[first..last + 1])
   began = entries[first].count.began
-  is_doubtful = first > 0 and may_be_rounding(gain, began, entries[first - 1])
   Period {
     from: entries[first].record.date,
     through: entries[last].record.date,
-    ratio_thousandths: if is_doubtful { none } else { conversion.ratio(feed, gain, began) },
+    ratio_thousandths: conversion.ratio(feed, gain, began, is_exact_after(entries[..first])),
     unsampled: unsampled_end(entries[..first], entries[last]),
   }
 }
@@ -96,10 +90,11 @@ fn unsampled_end(earlier: [Entry], last_day: Entry) -> Date? {
   if last_day.sample is none and last_day.count.alive > 0 { last_day.record.date } else { none }
 }
 
-// `conversion.ratio` allows a milligram a bird for rounding the weights that a gain ends at. If the
-// weight that it starts from was rounded too, that can add almost another.
-fn may_be_rounding(gain_milligrams: i128, began: Birds, day_before: Entry) -> Bool {
-  gain_milligrams < 2 * i128(began) and day_before.measured?.is_exact != true
+// Whether the weight after these days was neither rounded nor estimated. Before the first record,
+// it's the starting weight, which is exact.
+fn is_exact_after(entries: [Entry]) -> Bool {
+  day = entries.last() else return true
+  day.measured is some(average) and average.is_exact
 }
 
 // The running feed in grams and gain in milligrams. Before the first record, both are 0.
