@@ -34,8 +34,8 @@ Rejected is Shown {
   }
 }
 
-// Says how birds left the flock, with no word of shipping unless some were shipped.
-pub fn departures(deaths: i128, culls: i128, shipped: i128) -> Text {
+// Says how a day's birds left the flock, with no word of shipping unless some were shipped.
+fn departures(deaths: Birds, culls: Birds, shipped: Birds) -> Text {
   if shipped == 0 { return "{deaths} dead and {culls} culled" }
   "{deaths} dead, {culls} culled and {shipped} shipped"
 }

@@ -24,32 +24,57 @@ table Column | heading: Str | alignment: unicode.Align {
   conversion | "FCR"        | :right
 }
 
-pub fn render(setup: Setup, entries: [Entry], last_days: Days?) -> Text {
+// The summary has a Recent FCR line only if the grower asks for one.
+type LastDays = not_asked | asked(Period?)
+
+pub fn render(setup: Setup, entries: [Entry], days_asked: Days?) -> Text {
   proved require entries.size <= max_days and has_running_totals(entries)
 
   summary = summarize(setup.placed, entries) else return "There are no daily records yet.\n"
+  last_days: LastDays = if days_asked is some(days) {
+    :asked(recent.period(entries, days))
+  } else {
+    :not_asked
+  }
+
   has_shipped = summary.shipped is not none
-  var text = [
+  [
     daily_table(entries, has_shipped),
     key(setup, has_shipped),
-    summary_top(setup, summary),
+    summary_lines(setup, summary, last_days).join(""),
   ].join("\n")
-  if last_days is some(days) { text.add(recent_line(setup, entries, days)) }
-  text + summary_rest(setup, summary)
 }
 
-// Asking for the last days only puts a Recent FCR line into the ledger.
+// Asking for the last days only puts a Recent FCR line into the ledger, after the summary's first
+// three lines.
 pub proof fn last_days_change_nothing_else(setup: Setup, entries: [Entry], days: Days) {
   require entries.size <= max_days and has_running_totals(entries)
 
   spec plain = render(setup, entries, none).bytes
   spec asked = render(setup, entries, days).bytes
   claim if summarize(setup.placed, entries) is some(summary) {
-    at = plain.size - summary_rest(setup, summary).size
-    at >= 0 and asked == plain[..at] + recent_line(setup, entries, days).bytes + plain[at..]
+    at = plain.size - summary_lines(setup, summary, :not_asked)[3..].join("").size
+    line = "Recent FCR       {recent_figure(setup, recent.period(entries, days))}\n"
+    at >= 0 and asked == plain[..at] + line.bytes + plain[at..]
   } else {
     asked == plain
   }
+
+  if summarize(setup.placed, entries) is some(summary) {
+    spec period = recent.period(entries, days)
+    spec line = "Recent FCR       {recent_figure(setup, period)}\n"
+    spec lines = summary_lines(setup, summary, :not_asked)
+    spec more = summary_lines(setup, summary, :asked(period))
+    prove more == lines[..3] + [line] + lines[3..]
+    join_around(lines, more, 3, line)
+  }
+}
+
+// A line that's put into a list is put into its joined text at the same place.
+proof fn join_around(lines: [Text], more: [Text], at: Int, line: Text) {
+  require 0 <= at <= lines.size and more == lines[..at] + [line] + lines[at..]
+  claim lines.join("").bytes == lines[..at].join("").bytes + lines[at..].join("").bytes
+  claim more.join("").bytes == lines[..at].join("").bytes + line.bytes + lines[at..].join("").bytes
 }
 
 fn daily_table(entries: [Entry], has_shipped: Bool) -> Text {
@@ -107,31 +132,29 @@ fn key(setup: Setup, has_shipped: Bool) -> Text {
   lines
 }
 
-// The summary as far as Feed conversion.
-fn summary_top(setup: Setup, summary: Summary) -> Text {
-  gone = census.departures(summary.deaths, summary.culls, summary.shipped?.birds else 0)
-  """
-    Birds            {summary.alive} alive of {setup.placed}, with {gone}
-    Bird-days        {summary.bird_days} through {summary.date}
-    Feed conversion  {conversion_figure(setup, summary.measured)}
+// Each line ends with its line break.
+fn summary_lines(setup: Setup, summary: Summary, last_days: LastDays) -> List<Text> {
+  var lines = List<Text>()
+  lines.push("Birds            {birds_figure(setup, summary)}\n")
+  lines.push("Bird-days        {summary.bird_days} through {summary.date}\n")
+  lines.push("Feed conversion  {conversion_figure(setup, summary.measured)}\n")
+  if last_days is :asked(period) {
+    lines.push("Recent FCR       {recent_figure(setup, period)}\n")
+  }
 
-    """
-}
-
-fn recent_line(setup: Setup, entries: [Entry], days: Days) -> Text {
-  proved require entries.size <= max_days and has_running_totals(entries)
-
-  "Recent FCR       {recent_figure(setup, recent.period(entries, days))}\n"
-}
-
-fn summary_rest(setup: Setup, summary: Summary) -> Text {
-  var lines = "Uniformity       {uniformity_figure(setup, summary.sampled)}\n"
+  lines.push("Uniformity       {uniformity_figure(setup, summary.sampled)}\n")
   if summary.shipped is some(shipped) {
-    lines.add("Shipped          {shipped_figure(shipped)}\n")
-    lines.add("Settlement       {settlement_figure(summary)}\n")
+    lines.push("Shipped          {shipped_figure(shipped)}\n")
+    lines.push("Settlement       {settlement_figure(summary)}\n")
   }
 
   lines
+}
+
+fn birds_figure(setup: Setup, summary: Summary) -> Text {
+  start = "{summary.alive} alive of {setup.placed}, with {summary.deaths} dead"
+  shipped = summary.shipped else return "{start} and {summary.culls} culled"
+  "{start}, {summary.culls} culled and {shipped.birds} shipped"
 }
 
 fn conversion_figure(setup: Setup, measured: MeasuredDay?) -> Text {
@@ -145,10 +168,10 @@ fn conversion_figure(setup: Setup, measured: MeasuredDay?) -> Text {
 fn recent_figure(setup: Setup, period: Period?) -> Text {
   claim result.starts_with("unavailable") == (period?.ratio_thousandths is none)
 
-  days = period else return too_thin(setup)
-  dates = "from {days.from} through {days.through}"
-  ratio = days.ratio_thousandths else return "unavailable: no weight was gained {dates}"
-  warning = if days.unsampled is some(date) { ", rough: no sample on {date}" } else { "" }
+  found = period else return too_thin(setup)
+  dates = "from {found.from} through {found.through}"
+  ratio = found.ratio_thousandths else return "unavailable: no weight was gained {dates}"
+  warning = if found.unsampled is some(date) { ", rough: no sample on {date}" } else { "" }
   "{fixed_point(ratio, 3, shown: 3)} {dates}{warning}"
 }
 
