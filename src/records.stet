@@ -6,6 +6,9 @@ import unicode
 import ./loads { Load, max_bird_grams, min_bird_grams }
 import ./units { Amount, Birds, Grams, Kilograms, Weight }
 
+// A record's line has at least four commas, or three if it's a cell short.
+const min_record_commas = 3
+
 pub data Record {
   date: Date,
   deaths: Birds,
@@ -75,13 +78,12 @@ pub fn parse(text: Str) -> List<Record> {
   // csv's named reader would refuse a blank row of another width, and any repeated heading.
   var reader = csv.reader(strict, ',')
   if not next_filled_row(edit reader) { fail Unreadable.missing_column(:date) }
-
-  // A header may have any width, so a row that's joined to it by quotes would pass for headings.
-  if spans_lines(reader.row) { fail Unreadable.split_row(reader.line) }
+  if may_hide_record(reader.row, is_header: true) { fail Unreadable.split_row(reader.line) }
   header = parse_header(reader.row)
 
   var records = List<Record>()
   while next_filled_row(edit reader) {
+    if may_hide_record(reader.row, is_header: false) { fail Unreadable.split_row(reader.line) }
     if reader.row.size != header.width {
       fail csv.ParseError { line: reader.line, kind: :wrong_cell_count }
     }
@@ -96,25 +98,25 @@ pub fn parse(text: Str) -> List<Record> {
 // blank row as empty cells.
 fn next_filled_row(edit reader: csv.Reader) -> Bool {
   while reader.next() {
-    // Stray quotes on two lines, such as ditto marks, are valid CSV for one cell that holds all
-    // that's between them. That would silently drop a day. A record has at least four commas, or
-    // three if it's a cell short, and a row that took one in has to hold that many in its cells.
-    if spans_lines(reader.row) and reader.row.join("").count(",") >= 3 {
-      fail Unreadable.split_row(reader.line)
-    }
-
-    if not reader.row.all(text_in_cell => text_in_cell.is_blank()) { return true }
+    if not reader.row.all(text => text.is_blank()) { return true }
   }
 
   false
 }
 
-fn spans_lines(row: [Text]) -> Bool {
-  row.any(text_in_cell => text_in_cell.has('\n') or text_in_cell.has('\r'))
+// Stray quotes on two lines, such as ditto marks, are valid CSV for one cell that holds all that's
+// between them. That would silently drop a day, so a row that spans lines is refused if it could
+// have taken in a record.
+fn may_hide_record(cells: [Text], is_header: Bool) -> Bool {
+  if not cells.any(text => text.has('\n') or text.has('\r')) { return false }
+
+  // A header may have any width, so a record that's joined to it would pass for headings. Any other
+  // row has the header's width, so it has to hold the record's commas in its cells.
+  is_header or cells.join("").count(",") >= min_record_commas
 }
 
-fn parse_header(row: [Text]) -> Header {
-  names = row.map(heading => unicode.trim(heading).lower_ascii())
+fn parse_header(cells: [Text]) -> Header {
+  names = cells.map(heading => unicode.trim(heading).lower_ascii())
   var positions = List<Int?>()
   for column in Column.all {
     position = names.find_where(name => name == column.name)
@@ -129,30 +131,31 @@ fn parse_header(row: [Text]) -> Header {
     else => {}
   }
 
-  Header { width: row.size, positions }
+  Header { width: cells.size, positions }
 }
 
-fn parse_row(header: Header, row: csv.Reader) -> Record {
-  date = Date.parse(cell(header, row, :date)) else fail bad_cell(header, row, :date)
-  deaths = parse_birds(cell(header, row, :deaths)) else fail bad_cell(header, row, :deaths)
-  culls = parse_birds(cell(header, row, :culls)) else fail bad_cell(header, row, :culls)
-  feed = parse_kilograms(cell(header, row, :feed_kg)) else fail bad_cell(header, row, :feed_kg)
+fn parse_row(header: Header, reader: csv.Reader) -> Record {
+  date = Date.parse(cell(header, reader, :date)) else fail bad_cell(header, reader, :date)
+  deaths = parse_birds(cell(header, reader, :deaths)) else fail bad_cell(header, reader, :deaths)
+  culls = parse_birds(cell(header, reader, :culls)) else fail bad_cell(header, reader, :culls)
+  feed =
+    parse_kilograms(cell(header, reader, :feed_kg)) else fail bad_cell(header, reader, :feed_kg)
   var weights = List<Weight>()
-  for word in cell(header, row, :weights_g).words() {
-    weight = parse_weight(word) else fail Unreadable.bad_cell(row.line, date, :weights_g, word)
+  for word in cell(header, reader, :weights_g).words() {
+    weight = parse_weight(word) else fail Unreadable.bad_cell(reader.line, date, :weights_g, word)
     weights.push(weight)
   }
 
-  Record { date, deaths, culls, feed, weights, load: parse_load(header, row, date) }
+  Record { date, deaths, culls, feed, weights, load: parse_load(header, reader, date) }
 }
 
-fn parse_load(header: Header, row: csv.Reader, date: Date) -> Load {
-  birds = parse_birds(zero_if_empty(cell(header, row, :shipped)))
-    else fail bad_cell(header, row, :shipped)
-  weight = parse_kilograms(zero_if_empty(cell(header, row, :shipped_kg)))
-    else fail bad_cell(header, row, :shipped_kg)
+fn parse_load(header: Header, reader: csv.Reader, date: Date) -> Load {
+  birds = parse_birds(zero_if_empty(cell(header, reader, :shipped)))
+    else fail bad_cell(header, reader, :shipped)
+  weight = parse_kilograms(zero_if_empty(cell(header, reader, :shipped_kg)))
+    else fail bad_cell(header, reader, :shipped_kg)
   if not loads.is_in_range(birds, weight) {
-    fail Unreadable.bad_load(row.line, date, birds, weight)
+    fail Unreadable.bad_load(reader.line, date, birds, weight)
   }
 
   Load { birds, weight }
@@ -172,6 +175,11 @@ fn cell(header: Header, reader: csv.Reader, column: Column) -> Str {
   unicode.trim(reader.row[position])
 }
 
-fn bad_cell(header: Header, row: csv.Reader, column: Column) -> Unreadable {
-  :bad_cell(row.line, Date.parse(cell(header, row, :date)), column, cell(header, row, column))
+fn bad_cell(header: Header, reader: csv.Reader, column: Column) -> Unreadable {
+  :bad_cell(
+    reader.line,
+    Date.parse(cell(header, reader, :date)),
+    column,
+    cell(header, reader, column),
+  )
 }
