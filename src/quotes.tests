@@ -106,11 +106,28 @@ test "quotes in the header can't turn the days into headings" {
 
 // Generated files.
 
+// What a file has in each of its places: one of the columns that are read, or none for notes.
+type Layout = List<Column?>
+
+fn shuffled_layout(columns: [Column], notes: Int, edit rng: random.Rng) -> Layout {
+  var layout: Layout = List.filled_by(columns.size + notes, at => columns.get(at))
+  rng.shuffle(edit layout)
+  layout
+}
+
+// A line's cells, from its `values` in the order of `Column.all`, and a `note` for each other
+// place.
+fn lay_out(layout: Layout, values: [Text], note: fn() -> Text) -> List<Text> {
+  layout.map(place => if place is some(column) { values[Int(column)] } else { note() })
+}
+
+fn headings() -> List<Text> { Column.all.map(column => Text(column.name)) }
+
 // Writes a line as a careless person might: one cell may be left out, blank or mistyped, and a note
 // may begin or end with a quote.
-fn careless_line(needed: [Text], order: [Int], edit rng: random.Rng) -> Text {
+fn careless_line(layout: Layout, values: [Text], edit rng: random.Rng) -> Text {
   notes = ["", "hot", `"`, ` "`, `"hot`, `raised 2"`]
-  var cells = order.map(at => Text(needed.get(at) else notes[rng.below(notes.size)]))
+  var cells = lay_out(layout, values, () => notes[rng.below(notes.size)])
   at = rng.below(cells.size)
   match rng.below(6) {
     0 => _ = cells.remove(at)
@@ -126,13 +143,11 @@ test "careless records are refused, or else every day is read" (seed: u64) {
   columns = Column.all.first_items(each(5, 7))
   var rng = random.new(seed)
   for _ in 0..200 {  // Few of these files are valid CSV.
-    var order = List.filled_by(columns.size + 1 + rng.below(3), at => at)
-    rng.shuffle(edit order)
+    layout = shuffled_layout(columns, notes: 1 + rng.below(3), edit rng)
     dates = List.filled_by(1 + rng.below(3), at => day(at + 1).date)
-    var text = careless_line(columns.map(column => Text(column.name)), order, edit rng)
+    var text = careless_line(layout, headings(), edit rng)
     for date in dates {
-      cells: List<Text> = ["{date}", "5", "0", "1.5", "", "2", "4.5"]
-      text.add(careless_line(cells[..columns.size], order, edit rng))
+      text.add(careless_line(layout, ["{date}", "5", "0", "1.5", "", "2", "4.5"], edit rng))
     }
 
     records = parse(text) catch _ { continue }
@@ -140,19 +155,11 @@ test "careless records are refused, or else every day is read" (seed: u64) {
   }
 }
 
-// A header and a line for each of these records, with `extra` other columns. Returns each line's
-// cells, and where the other columns are.
-fn whole_lines(
-  records: [Record],
-  columns: [Column],
-  extra: Int,
-  edit rng: random.Rng,
-) -> (List<List<Text>>, List<Int>) {
-  var order = List.filled_by(columns.size + extra, at => at)
-  rng.shuffle(edit order)
-  var lines: List<List<Text>> = [order.map(at => Text(columns.get(at)?.name else "notes"))]
+// The cells of a header, and of a line for each of these records.
+fn whole_lines(layout: Layout, records: [Record], edit rng: random.Rng) -> List<List<Text>> {
+  var lines: List<List<Text>> = [lay_out(layout, headings(), () => "notes")]
   for record in records {
-    cells: List<Text> = [
+    values: List<Text> = [
       "{record.date}",
       "{record.deaths}",
       "{record.culls}",
@@ -161,20 +168,19 @@ fn whole_lines(
       "",
       "",
     ]
-    lines.push(
-      order.map(at => Text(cells[..columns.size].get(at) else ["", "hot", "7"][rng.below(3)]))
-    )
+    lines.push(lay_out(layout, values, () => ["", "hot", "7"][rng.below(3)]))
   }
 
-  (lines, List.filled_by(order.size, at => at).filter(at => order[at] >= columns.size))
+  lines
 }
 
 // Writes the lines as one row that's as wide as each of them. Quotes join the spare cells into the
-// columns at `others`, so this is valid CSV, as quotes that fall at random seldom are.
-fn as_one_row(lines: [List<Text>], others: [Int], line_break: Str, edit rng: random.Rng) -> Text {
-  width = lines[0].size
+// notes, so this is valid CSV, as quotes that fall at random seldom are.
+fn as_one_row(lines: [List<Text>], layout: Layout, line_break: Str, edit rng: random.Rng) -> Text {
+  width = layout.size
+  notes = List.filled_by(width, at => at).filter(at => layout[at] is none)
   var sizes = List.filled(width, 1)
-  for _ in width..width * lines.size { sizes[others[rng.below(others.size)]] += 1 }
+  for _ in width..width * lines.size { sizes[notes[rng.below(notes.size)]] += 1 }
 
   cells = lines.flat_map(line => line)
   var text = "", at = 0
@@ -215,7 +221,8 @@ test "if each line is a whole record, all are read or the file is refused, where
   records = List.filled_by(3, at => day(at + 1, deaths: 5, culls: 2, feed: 1))
   var rng = random.new(seed)
   for _ in 0..100 {
-    (lines, others) = whole_lines(records, columns, 1 + rng.below(9), edit rng)
+    layout = shuffled_layout(columns, notes: 1 + rng.below(9), edit rng)
+    lines = whole_lines(layout, records, edit rng)
 
     // Some lines in a row, which may be the whole file, are joined.
     first = rng.below(lines.size)
@@ -223,7 +230,7 @@ test "if each line is a whole record, all are read or the file is refused, where
     joined = if rng.below(4) == 0 {
       as_wide_row(lines[first..end], line_break)
     } else {
-      as_one_row(lines[first..end], others, line_break, edit rng)
+      as_one_row(lines[first..end], layout, line_break, edit rng)
     }
 
     rows = lines[..first].map(line => line.join(","))
