@@ -1,3 +1,5 @@
+import random
+import ./exact { FlatDay, flat_loads, flat_records, flat_setup, milligram }
 import ./fixtures { date, day }
 import ./ledger { Setup }
 import ./records { Record }
@@ -33,6 +35,9 @@ test "the period ends on the latest measured weight, and goes back no further th
   expect last_days(records, each(3, 4, Int.max_value())) == days_from(1, 3, 2333)
 }
 
+expect last_days([day(1, feed: 1, weights: [200], shipped: 1, kg: 0.2)], 1) is none
+expect last_days([], 1) is none
+
 test "lost and shipped birds count for what they gained in the period" {
   records = [
     day(1, deaths: 1, feed: 9, weights: [200, 200], shipped: 1, kg: 0.5),
@@ -56,6 +61,8 @@ test "a period may have a ratio, though the flock has none" {
   expect last_days(records, 1) == days_from(2, 2, 2500)
   expect last_days(records, 2) == days_from(1, 2, none)
 }
+
+// The allowance for rounding.
 
 test "a period's ratio needs a gain of more than a milligram for each bird that began it" {
   records = [
@@ -126,5 +133,34 @@ test "a load's average needs that margin only if it was rounded" {
   expect last_days(rounded, 2) == days_from(2, 3, none, unsampled: 1)
 }
 
-expect last_days([day(1, feed: 1, weights: [200], shipped: 1, kg: 0.2)], 1) is none
-expect last_days([], 1) is none
+// Compares every period that ends on the last measured weight with its gain in exact fractions.
+fn expect_ratios_only_for_exact_gains(flock: Setup, records: [Record]) {
+  entries = ledger.build(flock, records)
+  gains = exact.daily_gains(flock, records)
+  for first in 0..gains.size {
+    gain = gains[first..].sum(today => today.gain)
+    has_ratio = period(entries, gains.size - first)?.ratio_thousandths is not none
+    if gain <= 0 { expect not has_ratio }
+    if gain >= 4 * milligram * gains[first].began { expect has_ratio }
+  }
+}
+
+test "a recent FCR needs a gain before any rounding, and 4 mg for each bird that began it is enough" (
+  days: [FlatDay; 5],
+  many: u32,
+) {
+  // The 10 birds may be all that a far larger flock has left after its first day.
+  gone_early: Int = each(0, Int(many))
+  flock = Setup { ..flat_setup, placed: flat_setup.placed + gone_early }
+  var records = flat_records(days)
+  records[0].deaths += gone_early
+  expect_ratios_only_for_exact_gains(flock, records)
+}
+
+test "rounding the loads' averages never gives a period an FCR either" (seed: u64) {
+  flock = Setup { ..flat_setup, placed: 10_000 }  // So each load is at least a tenth.
+  var rng = random.new(seed)
+  for _ in 0..200 {  // Few periods have a gain that rounding could turn.
+    expect_ratios_only_for_exact_gains(flock, flat_loads(flock.placed, edit rng))
+  }
+}
