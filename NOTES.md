@@ -25,34 +25,24 @@ None.
     at a usable sample or an empty house.
 
 ## Other rules that a user would notice
-- Any gain above 1 mg a bird is divided by, however large the FCR. So chicks that have barely grown
-  show a huge one, even beside a gain of 0.000 kg. There's one exception, which keeps rule 9. If the
-  day before Recent FCR's period has an estimated weight, or an average that had to be rounded, the
-  period also needs 2 mg for each bird that began it, since rounding alone can add nearly that much.
+- Any gain that's more than rounding is divided by, however large the FCR. So chicks that have barely
+  grown show a huge one, even beside a gain of 0.000 kg. A gain may be negative.
+- If there's no gain on the summary's day, an earlier day's FCR isn't shown in its place.
+- Recent FCR may be unavailable when Feed conversion isn't, or the other way round. With no gain, it
+  reads `unavailable: no weight was gained from 2027-03-03 through 2027-03-04`.
+- A printed weight is rounded from whole milligrams, so an average of 50.0495 g shows as 50.1. So is
+  the average of all loads. Whether a bird is uniform goes by the exact average.
+- A sample may be larger than the flock, as when a platform scale weighs a bird twice. Feed isn't
+  checked against the birds alive.
 - Feed, weights and loads take up to 3 decimals, and the percentage up to 2. More are refused, not
   rounded, unless they're zeros.
-- Average and estimated weights are rounded to the milligram before the gain is worked out, which can
-  move it by up to 1 g for each 1,000 birds. The printed weight is rounded from those milligrams, so an
-  average of 50.0495 g shows as 50.1. Whether a bird is uniform goes by the exact average.
-  A load's average, and the average of all loads, are rounded like a sample's.
-- Printed figures are rounded to the nearest, with halves away from zero. A gain may be negative.
-- The summary's feed conversion is for the latest day with a measured weight, and its uniformity for
-  the latest usable sample, each with its date. If there's no gain on that day, an earlier day's ratio
-  isn't shown in its place.
-- Recent FCR needs a gain in its own period, whatever the flock gained before, so it may be
-  unavailable when Feed conversion isn't, or the other way round. With no gain, it reads
-  `unavailable: no weight was gained from 2027-03-03 through 2027-03-04`.
-- A sample may be larger than the flock, as when a platform scale weighs a bird twice. Feed isn't
-  checked against the birds alive, and still counts when none are left, in the settlement too.
-- Columns may be in any order, and headings in either case. Blank rows and spaces around cells are
-  ignored. The file has to be UTF-8.
-- A blank row is one whose cells are all empty or spaces, however many it has, even above the header.
-- One of the seven columns is refused if it's there twice. Other columns may share a heading.
+- `--birds` and `--last` are refused as out of range above 9223372036854775807.
+- The file has to be UTF-8. One with a header and no records isn't an error.
+- Columns may be in any order, and headings in either case. One of the seven columns is refused if
+  it's there twice, but other columns may share a heading.
+- Spaces around cells are ignored. So is a row whose cells are all empty or spaces, however many it
+  has, even above the header.
 - A stray or unclosed quote is refused in any column, since it could hide the rows after it.
-- A message's line number counts the lines that end in LF or CR LF. A lone CR in a cell makes its row
-  span lines, but doesn't change the numbers of the lines after it.
-- Only the first fault is reported, and a cell that can't be read comes before an impossible record.
-  So does a load that's out of range. Within a record, the order is: wrong date, too many birds lost
-  and shipped, no birds to weigh, weights too far apart.
-- Like `--birds`, `--last` is refused as out of range above 9223372036854775807.
-- A file with a header and no records isn't an error.
+- A message's line number counts the lines that end in LF or CR LF, and not a lone CR in a cell.
+- Only the first fault is reported. A cell that can't be read, or a load that's out of range, comes
+  before an impossible record, even an earlier one.
