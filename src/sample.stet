@@ -50,8 +50,6 @@ pub fn assess(weights: [Weight], min_sample: SampleSize, tolerance: Tolerance) -
 pub proof fn bound_average(sample: Sample, weights: [Weight], tolerance: Tolerance, top: Weight) {
   require is_sample_of(sample, weights, tolerance) and every weight in weights { weight <= top }
   claim sample.average.weight <= top
-
-  bound_milligrams(weights, top)
 }
 
 // An average is never outside its birds' weights.
@@ -61,14 +59,6 @@ pub proof fn average_is_among_weights(sample: Sample, weights: [Weight], toleran
   claim any weight in weights { weight >= sample.average.weight }
 
   if weights.max() is some(heaviest) { bound_milligrams(weights, heaviest) }
-  if weights.min() is some(lightest) { bound_milligrams_below(weights, lightest) }
-}
-
-proof fn bound_milligrams_below(weights: [Weight], bottom: Weight) {
-  require every weight in weights { weight >= bottom }
-  claim milligrams(weights) >= weights.size * bottom.units
-
-  if weights.size > 0 { bound_milligrams_below(weights[..weights.size - 1], bottom) }
 }
 
 proof fn bound_milligrams(weights: [Weight], top: Weight) {
